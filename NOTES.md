@@ -1,0 +1,18 @@
+# Notes
+
+## Open questions
+- **Are two marks that only touch one redaction or two?** The spec merges marks that overlap, so
+  these stay two, each with its own label. The output then shows how many there were.
+- **Who is named when the ring is full of bytes that every checker has cleared?** No checker is at
+  fault then, so the holdup is given as the output, which has yet to be taken.
+
+## Rules that must always hold
+1. No byte is released before every checker has cleared it.
+2. No marked byte is ever released.
+3. Unmarked bytes come out unchanged and in order, and none is lost or repeated.
+4. A full ring stops the input, overwrites nothing, and names the checker that holds it up.
+5. Marks that overlap come out as one label, the one with the highest priority, whatever the pace
+   of the checkers.
+6. The map leads from each old offset to the same byte in the output, or to its label, and back.
+7. The buffer itself never stalls: whatever everyone has cleared can leave, even in the middle of a
+   mark that is longer than the ring.
