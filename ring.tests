@@ -1,0 +1,44 @@
+test "a full ring takes no more, and keeps what it has" {
+  var ring = Ring.new(4, 1)
+  expect ring.write("abcdef") == 4 and ring.write("g") == 0
+  expect ring.view(0) == "abcd"
+}
+
+test "a view crosses the seam, but the oldest bytes stop at it" {
+  var ring = Ring.new(6, 3)
+  _ = ring.write("abcdef")
+  ring.drop_before(5)
+  expect ring.write("ghijk") == 5
+  expect ring.view(5) == "fgh" and ring.view(6) == "ghijk" and ring.oldest(11) == "f"
+}
+
+type Capacity = Int where 1 <= it <= 9
+type Step = write(List<u8>) | drop(u8)
+
+test "it holds what a plain list would" (capacity: Capacity, pick: u8, steps: List<Step>) {
+  window = 1 + Int(pick) % capacity
+  var ring = Ring.new(capacity, window), document = List<u8>(), start = 0
+  for step in steps {
+    match step {
+      :write(bytes) => {
+        count = min(bytes.size, capacity - (document.size - start))
+        expect ring.write(bytes) == count
+        document.extend(bytes[..count])
+      }
+      :drop(count) => {
+        start += Int(count) % (document.size - start + 1)
+        ring.drop_before(start)
+      }
+    }
+
+    expect ring.start == start and ring.end == document.size
+    for offset in start..=document.size {
+      view = ring.view(offset)
+      expect document[offset..].starts_with(view)
+      expect view.size >= min(window, document.size - offset)
+
+      oldest = ring.oldest(offset)
+      expect document[start..offset].starts_with(oldest) and oldest.is_empty() == (offset == start)
+    }
+  }
+}
