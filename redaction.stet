@@ -5,9 +5,22 @@
 
 pub module
 
+import ./labels { Labels }
+import ./marks { Mark, MarkQueue }
 import ./ring { Ring }
 
-pub unique type Buffer { ring: Ring, cursors: List<Cursor> = [], has_input_ended: Bool = false }
+pub unique type Buffer {
+  ring: Ring,
+  cursors: List<Cursor> = [],
+  labels: Labels = Labels.new(),
+  marks: MarkQueue = MarkQueue.new(),
+  // The merged marks that cover the ring's oldest byte, once releasing has reached them. Their
+  // earlier bytes may be gone, but their label waits until no other mark can join them.
+  hiding: Mark? = none,
+  has_input_ended: Bool = false,
+}
+
+pub type Label = labels.Label
 
 // Stands for one checker. Use it only with the buffer that it came from.
 pub type Checker { index: Size }
@@ -24,6 +37,9 @@ pub data View {
   // Whether the document ends where these bytes do.
   is_last: Bool,
 }
+
+// A part of the output: either a slice of the ring, or the text of a label.
+pub data Piece { bytes: [u8], label: Label? }
 
 pub type Written = all | stopped(Full)
 
@@ -53,6 +69,7 @@ pub type Refusal =
   | input_has_ended
   | already_cleared
   | not_written
+  | empty_range
 
 Refusal is Shown {
   fn text(self) -> Text {
@@ -63,6 +80,7 @@ Refusal is Shown {
       :input_has_ended => "the input has ended"
       :already_cleared => "the checker has already cleared that offset"
       :not_written => "the input hasn't reached that offset"
+      :empty_range => "a mark has to end after it starts"
     }
   }
 }
@@ -80,6 +98,12 @@ pub fn Buffer.add_checker(edit self, name: Str) -> Checker fails Refusal {
   if @written() > 0 { fail :input_has_begun }
   @cursors.push(Cursor { name, offset: 0 })
   Checker { index: @cursors.size - 1 }
+}
+
+// Adds a text that can replace marked bytes. Where marks overlap, the highest priority wins, and
+// then the label that was added first. A label can be added at any time.
+pub fn Buffer.add_label(edit self, text: [u8], priority: Int) -> Label {
+  @labels.add(text, priority)
 }
 
 // Copies in as many of the bytes as fit.
@@ -106,6 +130,17 @@ pub fn Buffer.view_from(self, checker: Checker, offset: Int) -> View fails Refus
   @view_at(offset)
 }
 
+// Hides the bytes from `start` up to `end`, none of which this checker may have cleared. Marks can
+// come in any order, and can overlap.
+pub fn Buffer.mark(edit self, checker: Checker, start: Int, end: Int, label: Label) fails Refusal {
+  if not @labels.has(label) { panic("the label is from another buffer") }
+
+  // Accepting this would leave text showing whenever a caller passed a size in place of an end.
+  if end <= start { fail :empty_range }
+  @check_uncleared(checker, start, end)
+  @marks.push(Mark { start, end, label })
+}
+
 // Moves the checker's cursor forward, which clears every byte before `offset` for good.
 pub fn Buffer.advance(edit self, checker: Checker, offset: Int) fails Refusal {
   @check_uncleared(checker, offset, offset)
@@ -114,12 +149,26 @@ pub fn Buffer.advance(edit self, checker: Checker, offset: Int) fails Refusal {
 
 // Passes everything that all the checkers have cleared to `emit`, in order. If `emit` fails, the
 // piece that it was given stays in the buffer, and the next call begins with it.
-pub fn Buffer.release<E>(edit self, emit: fn([u8]) fails E) fails E {
+pub fn Buffer.release<E>(edit self, emit: fn(Piece) fails E) fails E {
   cleared = @cleared()
   while @released() < cleared {
-    bytes = @ring.oldest(cleared)
-    emit(bytes)
-    @ring.drop_before(@released() + bytes.size)
+    if @hiding is none { @hiding = @marks.pop_before(@released() + 1) }
+    if @hiding is some(first) {
+      merged = @merge_marks(first)
+      @hiding = merged
+
+      // A later mark starts at `cleared` or beyond, so it can only join one that ends past there.
+      if merged.end <= cleared {
+        emit(Piece { bytes: @labels.text(merged.label), label: merged.label })
+        @hiding = none
+      }
+
+      @ring.drop_before(min(merged.end, cleared))
+    } else {
+      bytes = @ring.oldest(@marks.next_start(cleared))
+      emit(Piece { bytes, label: none })
+      @ring.drop_before(@released() + bytes.size)
+    }
   }
 }
 
@@ -141,6 +190,17 @@ pub fn Buffer.released(self) -> Size { @ring.start }
 
 // Whether the input has ended and all of it has been released.
 pub fn Buffer.is_done(self) -> Bool { @has_input_ended and @released() == @written() }
+
+// Merges every mark that overlaps `first`, directly or through others.
+fn Buffer.merge_marks(edit self, first: Mark) -> Mark {
+  var merged = first
+  while @marks.pop_before(merged.end) is some(mark) {
+    merged.end = max(merged.end, mark.end)
+    merged.label = @labels.winner(merged.label, mark.label)
+  }
+
+  merged
+}
 
 fn Buffer.check_input(self) fails Refusal {
   // With nobody to wait for, a document would go straight through unchecked.

@@ -1,7 +1,7 @@
 // Releases what's ready, as one text.
 fn Buffer.drain(edit self) -> Text {
   var output = List<u8>()
-  @release(bytes => output.extend(bytes))
+  @release(piece => output.extend(piece.bytes))
   output.into_text_lossy()
 }
 
@@ -85,4 +85,103 @@ test "an empty document is done as soon as it ends" {
   expect not buffer.is_done()
   buffer.end_input()
   expect buffer.view(checker).is_last and buffer.drain() == "" and buffer.is_done()
+}
+
+// Redacts "0123456789" by marks of the form (start, end, label). A and B tie, and C outranks them.
+fn redact(ranges: [(Int, Int, Str)]) -> Text {
+  var buffer = Buffer.new(10, window: 1)
+  checker = buffer.add_checker("only")
+  var by_text = Map<Text, Label>()
+  for (text, priority) in [("A", 1), ("B", 1), ("C", 2), ("", 0)] {
+    by_text[text] = buffer.add_label(text, priority)
+  }
+
+  _ = buffer.write("0123456789")
+  for (start, end, text) in ranges { buffer.mark(checker, start, end, by_text[text]) }
+  buffer.advance(checker, 10)
+  buffer.drain()
+}
+
+test "a marked range is replaced by its label" {
+  expect redact([(2, 5, "A")]) == "01A56789"
+  expect redact([(9, 10, "B"), (0, 1, "A")]) == "A12345678B"
+  expect redact([(0, 10, "")]) == ""
+}
+
+test "overlapping marks become one, with the label of the highest priority" {
+  expect redact([(1, 4, "A"), (3, 6, "C")]) == "0C6789"
+  expect redact([(1, 8, "A"), (3, 4, "C")]) == "0C89"
+  expect redact([(1, 3, "C"), (5, 8, "B"), (2, 6, "A")]) == "0C89"
+}
+
+test "a tie goes to the label that was added first" {
+  expect redact([(1, 4, "A"), (3, 6, "B")]) == "0A6789"
+  expect redact([(1, 4, "B"), (3, 6, "A")]) == "0A6789"
+}
+
+test "marks that only touch keep their own labels" {
+  expect redact([(1, 3, "A"), (3, 5, "C")]) == "0AC56789"
+}
+
+test "a label waits while a slower checker could still outrank it" {
+  var buffer = Buffer.new(32, window: 1)
+  names = buffer.add_checker("names")
+  emails = buffer.add_checker("emails")
+  name = buffer.add_label("[NAME]", priority: 1)
+  email = buffer.add_label("[EMAIL]", priority: 2)
+  _ = buffer.write("to Ann Lee@x.org.")
+  buffer.mark(names, 3, 10, name)
+  buffer.advance(names, 17)
+  buffer.advance(emails, 7)
+  expect buffer.drain() == "to " and buffer.released() == 7
+
+  buffer.mark(emails, 7, 16, email)
+  buffer.advance(emails, 17)
+  expect buffer.drain() == "[EMAIL]."
+}
+
+test "a hidden range can be longer than the ring" {
+  var buffer = Buffer.new(4, window: 2)
+  checker = buffer.add_checker("privilege")
+  label = buffer.add_label("[PRIVILEGED]", priority: 0)
+  for _ in 0..100 {
+    _ = buffer.write("xxx")
+    buffer.mark(checker, buffer.cursor(checker), buffer.written(), label)
+    buffer.advance(checker, buffer.written() - 1)
+    expect buffer.drain() == ""
+  }
+
+  _ = buffer.write("end")
+  buffer.advance(checker, 303)
+  expect buffer.drain() == "[PRIVILEGED]end"
+}
+
+test "a mark is refused if it's empty, already cleared or not yet written" {
+  var buffer = Buffer.new(8, window: 1)
+  checker = buffer.add_checker("names")
+  label = buffer.add_label("X", priority: 0)
+  _ = buffer.write("abcd")
+  buffer.advance(checker, 2)
+  expect buffer.mark(checker, 3, each(3, 2), label) fails :empty_range
+  expect buffer.mark(checker, each(1, Int.min_value()), 3, label) fails :already_cleared
+  expect buffer.mark(checker, 2, each(5, Int.max_value()), label) fails :not_written
+  buffer.advance(checker, 4)
+  expect buffer.drain() == "abcd"
+}
+
+data DiskFull {}
+
+test "a piece that couldn't be emitted comes first the next time" {
+  var buffer = Buffer.new(8, window: 1)
+  checker = buffer.add_checker("names")
+  _ = buffer.write("a secret")
+  buffer.mark(checker, 2, 8, buffer.add_label("X", priority: 0))
+  buffer.advance(checker, 8)
+  buffer.end_input()
+
+  expect buffer.release(_ => fail DiskFull {}) fails DiskFull {}
+  expect buffer.released() == 0
+  expect buffer.release(piece => if piece.label is not none { fail DiskFull {} }) fails DiskFull {}
+  expect buffer.released() == 2 and not buffer.is_done()
+  expect buffer.drain() == "X" and buffer.is_done()
 }
