@@ -7,6 +7,7 @@ pub module
 
 import ./labels { Labels }
 import ./marks { Mark, MarkQueue }
+import ./offsets
 import ./ring { Ring }
 
 pub unique type Buffer {
@@ -18,9 +19,15 @@ pub unique type Buffer {
   // earlier bytes may be gone, but their label waits until no other mark can join them.
   hiding: Mark? = none,
   has_input_ended: Bool = false,
+  // The map of what has been emitted since the last call of `take_map`.
+  pub readonly map: OffsetMap = OffsetMap.starting_at(0, 0),
 }
 
 pub type Label = labels.Label
+pub type OffsetMap = offsets.OffsetMap
+pub type Position = offsets.Position
+pub type Replacement = offsets.Replacement
+pub type Span = offsets.Span
 
 // Stands for one checker. Use it only with the buffer that it came from.
 pub type Checker { index: Size }
@@ -159,7 +166,9 @@ pub fn Buffer.release<E>(edit self, emit: fn(Piece) fails E) fails E {
 
       // A later mark starts at `cleared` or beyond, so it can only join one that ends past there.
       if merged.end <= cleared {
-        emit(Piece { bytes: @labels.text(merged.label), label: merged.label })
+        text = @labels.text(merged.label)
+        emit(Piece { bytes: text, label: merged.label })
+        @map.add_replaced(merged.end - merged.start, text.size, merged.label)
         @hiding = none
       }
 
@@ -167,9 +176,17 @@ pub fn Buffer.release<E>(edit self, emit: fn(Piece) fails E) fails E {
     } else {
       bytes = @ring.oldest(@marks.next_start(cleared))
       emit(Piece { bytes, label: none })
+      @map.add_kept(bytes.size)
       @ring.drop_before(@released() + bytes.size)
     }
   }
+}
+
+// Hands over the map, and starts a new one where it ends. The map grows with each replacement, so
+// a long stream should call this now and then, and save or drop the result.
+pub fn Buffer.take_map(edit self) -> OffsetMap {
+  next = OffsetMap.starting_at(@map.old_span.end, @map.new_span.end)
+  replace(edit @map, next)
 }
 
 // How much of the document has come in.

@@ -185,3 +185,47 @@ test "a piece that couldn't be emitted comes first the next time" {
   expect buffer.released() == 2 and not buffer.is_done()
   expect buffer.drain() == "X" and buffer.is_done()
 }
+
+test "the map leads from old offsets to new ones, and back" {
+  var buffer = Buffer.new(32, window: 1)
+  checker = buffer.add_checker("names")
+  name = buffer.add_label("[NAME]", priority: 0)
+  _ = buffer.write("ask Ann (draft) now")
+  buffer.mark(checker, 4, 7, name)
+  buffer.mark(checker, 8, 16, buffer.add_label("", priority: 0))
+  buffer.advance(checker, 19)
+  expect buffer.drain() == "ask [NAME] now"
+
+  map = buffer.map
+  ann = Replacement {
+    old_span: Span { start: 4, end: 7 },
+    new_span: Span { start: 4, end: 10 },
+    label: name,
+  }
+
+  expect map.to_new(3) == :kept(3) and map.to_old(3) == :kept(3)
+  expect map.to_new(each(4, 6)) == :replaced(ann) and map.to_old(each(4, 9)) == :replaced(ann)
+  expect map.to_new(7) == :kept(10) and map.to_old(10) == :kept(7)
+  expect map.to_new(8) is some(:replaced(draft)) and draft.new_span == Span { start: 11, end: 11 }
+  expect map.to_new(16) == :kept(11) and map.to_old(11) == :kept(16)
+  expect map.to_new(each(-1, 19)) is none and map.to_old(each(-1, 14)) is none
+}
+
+test "each map that's taken begins where the last one ended" {
+  var buffer = Buffer.new(32, window: 1)
+  checker = buffer.add_checker("names")
+  _ = buffer.write("to Ann Lee.")
+  buffer.mark(checker, 3, 10, buffer.add_label("X", priority: 0))
+  buffer.advance(checker, 6)
+  expect buffer.drain() == "to "
+  first = buffer.take_map()
+  expect first.old_span == Span { start: 0, end: 3 } and first.to_new(3) is none
+
+  buffer.advance(checker, 11)
+  expect buffer.drain() == "X."
+  second = buffer.take_map()
+  expect second.old_span == Span { start: 3, end: 11 }
+  expect second.new_span == Span { start: 3, end: 5 }
+  expect second.to_new(2) is none and second.to_new(10) == :kept(4)
+  expect buffer.map.replacements.is_empty()
+}
