@@ -50,6 +50,8 @@ pub data Piece { bytes: [u8], label: Label? }
 
 pub type Written = all | stopped(Full)
 
+pub type Filled = added(Size) | full(Holdup)
+
 // The ring took the first `accepted` bytes, and has no room for the rest.
 pub data Full { accepted: Size, holdup: Holdup }
 
@@ -77,6 +79,7 @@ pub type Refusal =
   | already_cleared
   | not_written
   | empty_range
+  | bad_count
 
 Refusal is Shown {
   fn text(self) -> Text {
@@ -88,6 +91,7 @@ Refusal is Shown {
       :already_cleared => "the checker has already cleared that offset"
       :not_written => "the input hasn't reached that offset"
       :empty_range => "a mark has to end after it starts"
+      :bad_count => "the reader's count doesn't fit the space that it was given"
     }
   }
 }
@@ -118,6 +122,17 @@ pub fn Buffer.write(edit self, bytes: [u8]) -> Written fails Refusal {
   @check_input()
   accepted = @ring.write(bytes)
   if accepted == bytes.size { :all } else { :stopped(Full { accepted, holdup: @oldest_holdup() }) }
+}
+
+// Lets `read` put input straight into the ring, which saves the copy that `write` makes. It's given
+// some free space, which is never empty, and returns how many bytes it put at the start of that.
+pub fn Buffer.fill<E>(edit self, read: fn(edit [u8]) -> Int fails E) -> Filled fails Refusal | E {
+  @check_input()
+  if @holdup() is some(holdup) { return :full(holdup) }
+  count = read(edit @ring.space())
+  if not 0 <= count <= @ring.space().size { fail Refusal.bad_count }
+  @ring.commit(count)
+  :added(count)
 }
 
 // Says that the document ends here. Its last bytes still have to be cleared and released.
@@ -172,7 +187,7 @@ pub fn Buffer.release<E>(edit self, emit: fn(Piece) fails E) fails E {
         @hiding = none
       }
 
-      @ring.drop_before(min(merged.end, cleared))
+      @ring.erase_before(min(merged.end, cleared))
     } else {
       bytes = @ring.oldest(@marks.next_start(cleared))
       emit(Piece { bytes, label: none })

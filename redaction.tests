@@ -229,3 +229,50 @@ test "each map that's taken begins where the last one ended" {
   expect second.to_new(2) is none and second.to_new(10) == :kept(4)
   expect buffer.map.replacements.is_empty()
 }
+
+// Offers `bytes` to the buffer as a reader would.
+fn Buffer.read_from(edit self, bytes: [u8]) -> Filled {
+  @fill((edit space) => {
+    count = min(space.size, bytes.size)
+    space[..count].copy_from(bytes[..count])
+    count
+  })
+}
+
+test "a reader fills the ring in place, until it's full" {
+  var buffer = Buffer.new(4, window: 1)
+  expect buffer.read_from("abc") fails Refusal.no_checkers
+  checker = buffer.add_checker("names")
+  expect buffer.read_from("abc") == :added(3) and buffer.read_from("def") == :added(1)
+  expect buffer.fill(_ => panic("there is no space to offer")) is :full(:checker(_))
+  buffer.advance(checker, 4)
+  expect buffer.drain() == "abcd"
+  buffer.end_input()
+  expect buffer.read_from("e") fails Refusal.input_has_ended
+}
+
+test "a reader that fails or miscounts adds nothing" {
+  var buffer = Buffer.new(4, window: 1)
+  _ = buffer.add_checker("names")
+  count = each(-1, 5)
+  expect buffer.fill(_ => count) fails Refusal.bad_count
+  expect buffer.fill(_ => fail DiskFull {}) fails DiskFull {}
+  expect buffer.written() == 0
+}
+
+test "hidden bytes don't come back through space that a reader left unfilled" {
+  var buffer = Buffer.new(6, window: 1)
+  checker = buffer.add_checker("names")
+  _ = buffer.write("dear")
+  buffer.advance(checker, 4)
+  _ = buffer.drain()
+  _ = buffer.write("Anna")
+  buffer.mark(checker, 4, 8, buffer.add_label("X", priority: 0))
+  buffer.advance(checker, 8)
+  expect buffer.drain() == "X"
+
+  expect buffer.fill(space => space.size) == :added(4)
+  expect buffer.fill(space => space.size) == :added(2)
+  buffer.advance(checker, 14)
+  expect buffer.drain() == "ar\0\0\0\0"
+}

@@ -33,6 +33,12 @@ pub fn Ring.write(edit self, bytes: [u8]) -> Size {
   count
 }
 
+// Returns the free space after the newest byte, up to the seam. `commit` takes in what's put there.
+pub fn Ring.space(self) -> edit [u8] {
+  at = @index_of(@end)
+  @bytes[at..min(at + @room(), @capacity)]
+}
+
 // Returns the bytes from `offset` on, as far as one slice reaches.
 pub fn Ring.view(self, offset: Size) -> [u8] {
   require @start <= offset <= @end
@@ -55,14 +61,24 @@ pub fn Ring.drop_before(edit self, offset: Size) {
   (@head, @start) = (@index_of(offset), offset)
 }
 
+// Frees the bytes before `offset`, and zeroes them so that `space` never shows them.
+pub fn Ring.erase_before(edit self, offset: Size) {
+  require @start <= offset <= @end
+
+  before_seam = min(offset - @start, @capacity - @head)
+  @bytes[@head..@head + before_seam].fill(0)
+  @bytes[..offset - @start - before_seam].fill(0)
+  @drop_before(offset)
+}
+
 fn Ring.append(edit self, bytes: [u8]) {
   at = @index_of(@end)
   @bytes[at..at + bytes.size].copy_from(bytes)
   @commit(bytes.size)
 }
 
-// Takes in `count` bytes that have been put just after the newest one, and mirrors them.
-fn Ring.commit(edit self, count: Size) {
+// Takes in the first `count` bytes of the free space, and mirrors them.
+pub fn Ring.commit(edit self, count: Size) {
   require count <= @room(), @index_of(@end) + count <= @capacity
 
   at = @index_of(@end)

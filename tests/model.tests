@@ -17,6 +17,7 @@ const labels: List<PlainLabel> = [
 // Each number is reduced to a choice that's allowed when its step is taken.
 type Step =
   | write(u8)
+  | fill(u8)
   | mark(u8, u8, u8, u8)
   | advance(u8, u8)
   | release
@@ -49,6 +50,7 @@ fn Pair.new(capacity: Int, window: Int, checker_count: Int) -> Pair {
 fn Pair.take_step(edit self, step: Step) {
   match step {
     :write(size) => @write(Int(size) % (@capacity + 3))
+    :fill(size) => @fill(size)
     :mark(who, skip, size, label) => @mark(Int(who) % @checkers.size, skip, size, label)
     :advance(who, distance) => {
       index = Int(who) % @checkers.size
@@ -62,9 +64,13 @@ fn Pair.take_step(edit self, step: Step) {
   @check_state()
 }
 
+fn letters(start: Int, size: Int) -> List<u8> {
+  List.filled_by(size, i => u8(97 + (start + i) % 26))
+}
+
 fn Pair.write(edit self, size: Int) {
   written = @plain.document.size
-  bytes = List.filled_by(size, i => u8(97 + (written + i) % 26))
+  bytes = letters(written, size)
   accepted = min(size, @capacity - (written - @buffer.released()))
   @plain.document.extend(bytes[..accepted])
   match @buffer.write(bytes) {
@@ -73,6 +79,22 @@ fn Pair.write(edit self, size: Int) {
       expect full.accepted == accepted and accepted < size and full.holdup == @holdup()
     }
   }
+}
+
+fn Pair.fill(edit self, size: Int) {
+  written = @plain.document.size
+  var bytes = List<u8>()
+  filled = @buffer.fill((edit space) => {
+    expect not space.is_empty()
+    space.fill('?')  // A reader may use all of its space as scratch.
+    bytes = letters(written, min(size, space.size))
+    space[..bytes.size].copy_from(bytes)
+    bytes.size
+  })
+
+  was_full = written - @buffer.released() == @capacity
+  expect filled == if was_full { :full(@holdup()) } else { :added(bytes.size) }
+  @plain.document.extend(bytes)
 }
 
 fn Pair.mark(edit self, index: Int, skip: Int, size: Int, pick: Int) {
@@ -175,7 +197,8 @@ test "it agrees with the plain version on long runs" (capacity: Capacity, seed: 
   for _ in 0..200 {
     [a, b, c, d] = List.filled_by(4, _ => u8(rng.below(256))) else panic("there are four")
     pair.take_step(match rng.below(16) {
-      0..=2 => :write(a)
+      0..=1 => :write(a)
+      2 => :fill(a)
       3..=7 => :mark(a, b, c, d)
       8..=12 => :advance(a, b % 16)
       13 => :release
