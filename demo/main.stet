@@ -1,0 +1,121 @@
+// Copies standard input to standard output, hiding e-mail addresses, account numbers, and the
+// clients who are named on the command line.
+
+import io
+import redaction { Buffer, Checker, Label, View }
+import system { Stdin, Stdout }
+
+const capacity = 1 << 20
+const window = 4096
+
+const digits = ascii_set("0123456789")
+const address_bytes = ascii_set_where(c => c.is_letter() or c.is_digit() or "._%+-@".has(c))
+
+// A checker can't judge something that doesn't fit in its window, and mustn't wave it through.
+data TooLong { offset: Size }
+
+TooLong is Shown {
+  fn text(self) -> Text { "the word at byte {@offset} is too long to check" }
+}
+
+data Found { start: Size, end: Size }
+
+// What a checker made of one view: the ranges to hide, and the offset that it has cleared up to.
+data Findings { hide: List<Found>, cleared: Size }
+
+fn main() -> u8 {
+  clients = Env.args().map(name => "{name}")
+  if clients.any(name => not 1 <= name.size <= window) {
+    Log.line("a client's name has to be from 1 to {window} bytes long")
+    return 2
+  }
+
+  var buffer = Buffer.new(capacity, window)
+  client_checker = buffer.add_checker("clients")
+  email_checker = buffer.add_checker("emails")
+  account_checker = buffer.add_checker("accounts")
+  client = buffer.add_label("[CLIENT]", priority: 1)
+  account = buffer.add_label("[ACCOUNT]", priority: 2)
+  email = buffer.add_label("[EMAIL]", priority: 3)
+
+  var is_reading = true, hidden = 0
+  while not buffer.is_done() {
+    if is_reading and buffer.fill(read_input) is :added(0) {
+      is_reading = false
+      buffer.end_input()
+    }
+
+    apply(edit buffer, client_checker, client, view => find_names(view, clients))
+    apply(edit buffer, email_checker, email, view => find_words(view, address_bytes, is_address))
+    apply(edit buffer, account_checker, account, view => find_words(view, digits, is_account))
+
+    buffer.release(piece => Stdout.write(piece.bytes))
+    hidden += buffer.take_map().replacements.size
+  }
+
+  Log.line("hid {hidden.with_noun("range", "ranges")} in {buffer.written()} bytes")
+  0
+}
+
+// Returns 0 at the end of the input.
+fn read_input(edit space: [u8]) -> Int {
+  match Stdin.read_into(edit space) {
+    :ok(count) => count
+    :closed => 0
+    :failed(reason) => fail io.error("standard input", reason)
+    :timed_out | :canceled | :malformed => fail NoAnswer {}
+  }
+}
+
+// Gives one checker a turn. Its marks go in before its cursor moves past them.
+fn apply(
+  edit buffer: Buffer,
+  checker: Checker,
+  label: Label,
+  check: fn(View) -> Findings fails TooLong,
+) {
+  findings = check(buffer.view(checker))
+  for found in findings.hide { buffer.mark(checker, found.start, found.end, label) }
+  buffer.advance(checker, findings.cleared)
+}
+
+// Finds each name, and holds back enough for one that's cut off by the end of the view. A name in
+// that part is marked again on the next turn, which does no harm.
+fn find_names(view: View, names: [Text]) -> Findings {
+  var hide = List<Found>(), held = 0
+  for name in names {
+    held = max(held, name.size - 1)
+    var at = 0
+    while view.bytes[at..].find_bytes(name) is some(distance) {
+      start = view.start + at + distance
+      hide.push(Found { start, end: start + name.size })
+      at += distance + 1
+    }
+  }
+
+  size = if view.is_last { view.bytes.size } else { max(view.bytes.size - held, 0) }
+  Findings { hide, cleared: view.start + size }
+}
+
+// Tests each run of bytes from `set`, and holds back one that may go on after the view.
+fn find_words(view: View, set: AsciiSet, is_secret: fn([u8]) -> Bool) -> Findings {
+  var hide = List<Found>(), at = 0
+  while view.bytes[at..].find_in(set) is some(distance) {
+    start = at + distance
+    at = view.bytes.skip(start, set)
+    if at - start >= window { fail TooLong { offset: view.start + start } }
+    if at == view.bytes.size and not view.is_last {
+      return Findings { hide, cleared: view.start + start }
+    }
+
+    if is_secret(view.bytes[start..at]) {
+      hide.push(Found { start: view.start + start, end: view.start + at })
+    }
+  }
+
+  Findings { hide, cleared: view.start + view.bytes.size }
+}
+
+fn is_address(word: [u8]) -> Bool { word.has('@') }
+
+fn is_account(word: [u8]) -> Bool { word.size >= 8 }
