@@ -108,6 +108,7 @@ pub fn Buffer.new(capacity: Int, window: Int) -> Buffer fails Refusal {
 pub fn Buffer.add_checker(edit self, name: Str) -> Checker fails Refusal {
   if @written() > 0 { fail :input_has_begun }
   @cursors.push(Cursor { name, offset: 0 })
+  @marks.add_lane()
   Checker { index: @cursors.size - 1 }
 }
 
@@ -160,13 +161,14 @@ pub fn Buffer.mark(edit self, checker: Checker, start: Int, end: Int, label: Lab
   // Accepting this would leave text showing whenever a caller passed a size in place of an end.
   if end <= start { fail :empty_range }
   @check_uncleared(checker, start, end)
-  @marks.push(Mark { start, end, label })
+  @marks.push(checker.index, Mark { start, end, label })
 }
 
 // Moves the checker's cursor forward, which clears every byte before `offset` for good.
 pub fn Buffer.advance(edit self, checker: Checker, offset: Int) fails Refusal {
   @check_uncleared(checker, offset, offset)
   @cursors[checker.index].offset = offset
+  @marks.settle(checker.index, offset)
 }
 
 // Passes everything that all the checkers have cleared to `emit`, in order. If `emit` fails, the
@@ -223,7 +225,7 @@ pub fn Buffer.released(self) -> Size { @ring.start }
 // Whether the input has ended and all of it has been released.
 pub fn Buffer.is_done(self) -> Bool { @has_input_ended and @released() == @written() }
 
-// Merges every mark that overlaps `first`, directly or through others.
+// Merges every settled mark that overlaps `first`, directly or through others.
 fn Buffer.merge_marks(edit self, first: Mark) -> Mark {
   var merged = first
   while @marks.pop_before(merged.end) is some(mark) {
