@@ -12,10 +12,17 @@ pub type Ring {
   pub readonly start: Size,
   pub readonly end: Size,
 } where head < capacity <= bytes.size < 2 * capacity and start <= end <= start + capacity
+  claim every at in @capacity..@bytes.size {
+    if is_in_use(at - @capacity, @head, @end - @start, @capacity) {
+      @bytes[at] == @bytes[at - @capacity]
+    }
+  }
 
 // `window` is the fewest bytes that `view` shows, if it has that many.
 pub fn Ring.new(capacity: Size, window: Size) -> Ring {
   require 1 <= window <= capacity
+  claim result.capacity == capacity and result.window() == window
+  claim result.start == 0 and result.end == 0
 
   Ring { bytes: List.filled(capacity + window - 1, u8(0)), head: 0, capacity, start: 0, end: 0 }
 }
@@ -25,6 +32,10 @@ pub fn Ring.room(self) -> Size { @capacity - (@end - @start) }
 
 // Adds as many of the bytes as fit, and returns how many that was.
 pub fn Ring.write(edit self, bytes: [u8]) -> Size {
+  claim result == min(bytes.size, (old self).room())
+  claim @start == old @start and @end == old @end + result and @continues(old self)
+  claim @shows(old @end, bytes[..result])
+
   count = min(bytes.size, @room())
   at = @index_of(@end)
   before_seam = min(count, @capacity - at)
@@ -42,6 +53,8 @@ pub fn Ring.space(self) -> edit [u8] {
 // Returns the bytes from `offset` on, as far as one slice reaches.
 pub fn Ring.view(self, offset: Size) -> [u8] {
   require @start <= offset <= @end
+  claim @shows(offset, result)
+  claim result.size >= min(@window(), @end - offset)
 
   at = @index_of(offset)
   @bytes[at..min(at + (@end - offset), @bytes.size)]
@@ -50,6 +63,8 @@ pub fn Ring.view(self, offset: Size) -> [u8] {
 // Returns the oldest bytes, up to `limit` or the seam. They never come from the mirror.
 pub fn Ring.oldest(self, limit: Size) -> [u8] {
   require @start <= limit <= @end
+  claim @shows(@start, result) and @start + result.size <= limit
+  claim result.is_empty() == (limit == @start)
 
   @bytes[@head..min(@head + (limit - @start), @capacity)]
 }
@@ -57,6 +72,7 @@ pub fn Ring.oldest(self, limit: Size) -> [u8] {
 // Frees the bytes before `offset`.
 pub fn Ring.drop_before(edit self, offset: Size) {
   require @start <= offset <= @end
+  claim @start == offset and @end == old @end and @continues(old self)
 
   (@head, @start) = (@index_of(offset), offset)
 }
@@ -64,14 +80,20 @@ pub fn Ring.drop_before(edit self, offset: Size) {
 // Frees the bytes before `offset`, and zeroes them so that `space` never shows them.
 pub fn Ring.erase_before(edit self, offset: Size) {
   require @start <= offset <= @end
+  claim @start == offset and @end == old @end and @continues(old self)
 
-  before_seam = min(offset - @start, @capacity - @head)
-  @bytes[@head..@head + before_seam].fill(0)
-  @bytes[..offset - @start - before_seam].fill(0)
+  (at, count) = (@head, offset - @start)
   @drop_before(offset)
+  before_seam = min(count, @capacity - at)
+  @bytes[at..at + before_seam].fill(0)
+  @bytes[..count - before_seam].fill(0)
 }
 
 fn Ring.append(edit self, bytes: [u8]) {
+  claim @start == old @start and @end == old @end + bytes.size and @continues(old self)
+  claim @shows(old @end, bytes) and @head == old @head
+  require bytes.size <= @room(), @index_of(@end) + bytes.size <= @capacity
+
   at = @index_of(@end)
   @bytes[at..at + bytes.size].copy_from(bytes)
   @commit(bytes.size)
@@ -95,4 +117,31 @@ fn Ring.index_of(self, offset: Size) -> Size {
 
   at = @head + (offset - @start)
   if at < @capacity { at } else { at - @capacity }
+}
+
+// The claims above are written in terms of these definitions, which are never compiled.
+
+pub spec fn Ring.window(self) -> Int { @bytes.size - @capacity + 1 }
+
+// The document's byte at `offset`, if the ring holds it.
+pub spec fn Ring.byte_at(self, offset: Int) -> u8? {
+  if not @start <= offset < @end { return none }
+  at = @head + (offset - @start)
+  @bytes[if at < @capacity { at } else { at - @capacity }]
+}
+
+// Whether the ring holds these bytes, beginning at `offset`.
+pub spec fn Ring.shows(self, offset: Int, bytes: [u8]) -> Bool {
+  offset + bytes.size <= @end and every i in 0..bytes.size { @byte_at(offset + i) == bytes[i] }
+}
+
+// Whether the ring has the shape that it had, and each byte that it still holds is unchanged.
+pub spec fn Ring.continues(self, before: Ring) -> Bool {
+  @capacity == before.capacity
+    and @window() == before.window()
+    and every offset in @start..before.end { @byte_at(offset) == before.byte_at(offset) }
+}
+
+spec fn is_in_use(at: Int, head: Int, size: Int, capacity: Int) -> Bool {
+  head <= at < head + size or at + capacity < head + size
 }
