@@ -23,6 +23,14 @@ pub fn Labels.text(self, label: Label) -> [u8] { @entries[label.index].text }
 // Returns the label with the higher priority. A tie goes to the one that was added first, and not
 // to the one that was marked first, so that the output doesn't depend on the checkers' pace.
 pub fn Labels.winner(self, a: Label, b: Label) -> Label {
+  claim result == a or result == b
+  claim every other in [a, b] {
+    @entries[result.index].priority >= @entries[other.index].priority
+      and if @entries[result.index].priority == @entries[other.index].priority {
+        result.index <= other.index
+      }
+  }
+
   (of_a, of_b) = (@entries[a.index].priority, @entries[b.index].priority)
   if of_a > of_b or (of_a == of_b and a.index < b.index) { a } else { b }
 }

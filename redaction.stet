@@ -22,6 +22,16 @@ pub unique type Buffer {
   // The map of what has been emitted since the last call of `take_map`.
   pub readonly map: OffsetMap = OffsetMap.starting_at(0, 0),
 }
+  // Nothing leaves the ring until every checker has cleared it, and there's always one to wait for.
+  claim every cursor in @cursors { @ring.start <= cursor.offset <= @ring.end }
+  claim @ring.end == 0 or @cursors.size > 0
+  // Only `release` frees a byte, and nothing changes one that's being held.
+  claim every pub method {
+    @ring.continues((old self).ring) and @ring.end >= old @ring.end
+  }
+  claim every pub method except [release] { @ring.start == old @ring.start }
+  // Only `advance` clears a byte, and no checker is ever dropped.
+  claim every pub method except [advance] { @cursors.starts_with(old @cursors) }
 
 pub type Label = labels.Label
 pub type OffsetMap = offsets.OffsetMap
@@ -99,6 +109,13 @@ Refusal is Shown {
 // Makes a buffer that holds up to `capacity` bytes. A view shows at least `window` bytes if that
 // many are waiting, so make it more than any checker needs to see at once.
 pub fn Buffer.new(capacity: Int, window: Int) -> Buffer fails Refusal {
+  claim succeeds == (1 <= window <= capacity)
+  claim if succeeds {
+    result.ring.capacity == capacity and result.ring.window() == window
+  }
+
+  claim if succeeds { result.written() == 0 }
+
   if not 1 <= window <= capacity { fail :bad_window }
   Buffer { ring: Ring.new(capacity, window) }
 }
@@ -106,6 +123,11 @@ pub fn Buffer.new(capacity: Int, window: Int) -> Buffer fails Refusal {
 // Adds a checker, which has to clear every byte. It's too late once there is input, since some of
 // that may have been released.
 pub fn Buffer.add_checker(edit self, name: Str) -> Checker fails Refusal {
+  claim succeeds == ((old self).written() == 0)
+  claim if succeeds {
+    result.index == old @cursors.size and @cursors[result.index].name == name
+  }
+
   if @written() > 0 { fail :input_has_begun }
   @cursors.push(Cursor { name, offset: 0 })
   @marks.add_lane()
@@ -120,6 +142,18 @@ pub fn Buffer.add_label(edit self, text: [u8], priority: Int) -> Label {
 
 // Copies in as many of the bytes as fit.
 pub fn Buffer.write(edit self, bytes: [u8]) -> Written fails Refusal {
+  spec fitting = min(bytes.size, old (@ring.capacity - (@ring.end - @ring.start)))
+
+  claim fails == (@cursors.is_empty() or @has_input_ended)
+  claim @written() == (old self).written() + if succeeds { fitting } else { 0 }
+  claim if succeeds { @ring.shows((old self).written(), bytes[..fitting]) }
+  claim if succeeds {
+    match result {
+      :all => fitting == bytes.size
+      :stopped(full) => full.accepted == fitting < bytes.size and @is_held_up_by(full.holdup)
+    }
+  }
+
   @check_input()
   accepted = @ring.write(bytes)
   if accepted == bytes.size { :all } else { :stopped(Full { accepted, holdup: @oldest_holdup() }) }
@@ -128,6 +162,10 @@ pub fn Buffer.write(edit self, bytes: [u8]) -> Written fails Refusal {
 // Lets `read` put input straight into the ring, which saves the copy that `write` makes. It's given
 // some free space, which is never empty, and returns how many bytes it put at the start of that.
 pub fn Buffer.fill<E>(edit self, read: fn(edit [u8]) -> Int fails E) -> Filled fails Refusal | E {
+  claim if succeeds { (result is :full(_)) == ((old self).ring.room() == 0) }
+  claim if succeeds and result is :full(holdup) { @is_held_up_by(holdup) }
+  claim @written() == (old self).written() + if succeeds and result is :added(n) { n } else { 0 }
+
   @check_input()
   if @holdup() is some(holdup) { return :full(holdup) }
   count = read(edit @ring.space())
@@ -141,14 +179,24 @@ pub fn Buffer.end_input(edit self) { @has_input_ended = true }
 
 // Says what is stopping the input, or returns none if the ring has room.
 pub fn Buffer.holdup(self) -> Holdup? {
+  claim (result is not none) == (@written() - @released() == @ring.capacity)
+  claim if result is some(holdup) { @is_held_up_by(holdup) }
+
   if @ring.room() == 0 { @oldest_holdup() } else { none }
 }
 
 // Shows the bytes at the checker's cursor. More may follow them, since the ring has a seam.
-pub fn Buffer.view(self, checker: Checker) -> View { @view_at(@cursor(checker)) }
+pub fn Buffer.view(self, checker: Checker) -> View {
+  claim result.start == @cursor(checker) and @is_true_view(result)
+
+  @view_at(@cursor(checker))
+}
 
 // Shows the bytes at `offset`, for a checker that reads ahead of what it has cleared.
 pub fn Buffer.view_from(self, checker: Checker, offset: Int) -> View fails Refusal {
+  claim succeeds == (@cursor(checker) <= offset <= @written())
+  claim if succeeds { result.start == offset and @is_true_view(result) }
+
   @check_uncleared(checker, offset, offset)
   @view_at(offset)
 }
@@ -156,6 +204,9 @@ pub fn Buffer.view_from(self, checker: Checker, offset: Int) -> View fails Refus
 // Hides the bytes from `start` up to `end`, none of which this checker may have cleared. Marks can
 // come in any order, and can overlap.
 pub fn Buffer.mark(edit self, checker: Checker, start: Int, end: Int, label: Label) fails Refusal {
+  claim succeeds == (@cursor(checker) <= start < end <= @written())
+  claim if fails { identical(self, old self) }
+
   if not @labels.has(label) { panic("the label is from another buffer") }
 
   // Accepting this would leave text showing whenever a caller passed a size in place of an end.
@@ -166,6 +217,13 @@ pub fn Buffer.mark(edit self, checker: Checker, start: Int, end: Int, label: Lab
 
 // Moves the checker's cursor forward, which clears every byte before `offset` for good.
 pub fn Buffer.advance(edit self, checker: Checker, offset: Int) fails Refusal {
+  claim succeeds == ((old self).cursor(checker) <= offset <= @written())
+  claim if succeeds { @cursor(checker) == offset } else { identical(self, old self) }
+  claim @cursors.size == old @cursors.size
+  claim every index, cursor in @cursors {
+    index == checker.index or cursor == (old @cursors)[index]
+  }
+
   @check_uncleared(checker, offset, offset)
   @cursors[checker.index].offset = offset
   @marks.settle(checker.index, offset)
@@ -174,6 +232,8 @@ pub fn Buffer.advance(edit self, checker: Checker, offset: Int) fails Refusal {
 // Passes everything that all the checkers have cleared to `emit`, in order. If `emit` fails, the
 // piece that it was given stays in the buffer, and the next call begins with it.
 pub fn Buffer.release<E>(edit self, emit: fn(Piece) fails E) fails E {
+  claim if succeeds { @released() == @cleared() }
+
   cleared = @cleared()
   while @released() < cleared {
     if @hiding is none { @hiding = @marks.pop_before(@released() + 1) }
@@ -192,7 +252,7 @@ pub fn Buffer.release<E>(edit self, emit: fn(Piece) fails E) fails E {
       @ring.erase_before(min(merged.end, cleared))
     } else {
       bytes = @ring.oldest(@marks.next_start(cleared))
-      emit(Piece { bytes, label: none })
+      @emit_oldest(bytes, emit)
       @map.add_kept(bytes.size)
       @ring.drop_before(@released() + bytes.size)
     }
@@ -214,8 +274,19 @@ pub fn Buffer.cursor(self, checker: Checker) -> Size { @cursors[checker.index].o
 
 // How much of the document every checker has cleared.
 pub fn Buffer.cleared(self) -> Size {
+  claim every cursor in @cursors { result <= cursor.offset }
+  claim result == 0 or any cursor in @cursors { result == cursor.offset }
+
   var cleared = @written()
-  for cursor in @cursors { cleared = min(cleared, cursor.offset) }
+  for at, cursor in @cursors {
+    invariant cleared == @written() or any each in @cursors { cleared == each.offset }
+    invariant if at > 0 {
+      any each in @cursors { cleared == each.offset }
+    }
+
+    cleared = min(cleared, cursor.offset)
+  }
+
   cleared
 }
 
@@ -224,6 +295,14 @@ pub fn Buffer.released(self) -> Size { @ring.start }
 
 // Whether the input has ended and all of it has been released.
 pub fn Buffer.is_done(self) -> Bool { @has_input_ended and @released() == @written() }
+
+// This is the only way out for the document's own bytes.
+fn Buffer.emit_oldest<E>(self, bytes: [u8], emit: fn(Piece) fails E) fails E {
+  proved require @ring.shows(@released(), bytes)
+  proved require every cursor in @cursors { @released() + bytes.size <= cursor.offset }
+
+  emit(Piece { bytes, label: none })
+}
 
 // Merges every settled mark that overlaps `first`, directly or through others.
 fn Buffer.merge_marks(edit self, first: Mark) -> Mark {
@@ -257,4 +336,25 @@ fn Buffer.view_at(self, offset: Size) -> View {
 fn Buffer.oldest_holdup(self) -> Holdup {
   index = @cursors.find_where(cursor => cursor.offset == @released()) else return :output
   :checker(Laggard { checker: Checker { index }, name: @cursors[index].name, cursor: @released() })
+}
+
+// The claims above are written in terms of these definitions, which are never compiled.
+
+// A checker that's named is the slowest, and the oldest byte is waiting for it. The output is only
+// named if no checker is at fault.
+spec fn Buffer.is_held_up_by(self, holdup: Holdup) -> Bool {
+  match holdup {
+    :checker(laggard) => {
+      @cursors.get(laggard.checker.index) is some(named)
+        and named.name == laggard.name
+        and named.offset == laggard.cursor == @ring.start
+    }
+    :output => every cursor in @cursors { cursor.offset > @ring.start }
+  }
+}
+
+spec fn Buffer.is_true_view(self, view: View) -> Bool {
+  @ring.shows(view.start, view.bytes)
+    and view.bytes.size >= min(@ring.window(), @ring.end - view.start)
+    and view.is_last == (@has_input_ended and view.start + view.bytes.size == @ring.end)
 }
