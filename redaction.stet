@@ -25,6 +25,10 @@ pub unique type Buffer {
   // Nothing leaves the ring until every checker has cleared it, and there's always one to wait for.
   claim every cursor in @cursors { @ring.start <= cursor.offset <= @ring.end }
   claim @ring.end == 0 or @cursors.size > 0
+  claim @marks.cursors().size == @cursors.size
+  claim every index, cursor in @cursors { @marks.cursors()[index] == cursor.offset }
+  // A marked byte stays marked for as long as it's held.
+  claim every pub method { @keeps_marks(old self) }
   // Only `release` frees a byte, and nothing changes one that's being held.
   claim every pub method {
     @ring.continues((old self).ring) and @ring.end >= old @ring.end
@@ -205,7 +209,11 @@ pub fn Buffer.view_from(self, checker: Checker, offset: Int) -> View fails Refus
 // come in any order, and can overlap.
 pub fn Buffer.mark(edit self, checker: Checker, start: Int, end: Int, label: Label) fails Refusal {
   claim succeeds == (@cursor(checker) <= start < end <= @written())
-  claim if fails { identical(self, old self) }
+  claim if succeeds {
+    every offset in start..end { @is_marked(offset) }
+  } else {
+    identical(self, old self)
+  }
 
   if not @labels.has(label) { panic("the label is from another buffer") }
 
@@ -236,6 +244,8 @@ pub fn Buffer.release<E>(edit self, emit: fn(Piece) fails E) fails E {
 
   cleared = @cleared()
   while @released() < cleared {
+    invariant @keeps_marks(old self)
+
     if @hiding is none { @hiding = @marks.pop_before(@released() + 1) }
     if @hiding is some(first) {
       merged = @merge_marks(first)
@@ -300,14 +310,20 @@ pub fn Buffer.is_done(self) -> Bool { @has_input_ended and @released() == @writt
 fn Buffer.emit_oldest<E>(self, bytes: [u8], emit: fn(Piece) fails E) fails E {
   proved require @ring.shows(@released(), bytes)
   proved require every cursor in @cursors { @released() + bytes.size <= cursor.offset }
+  proved require every offset in @released()..@released() + bytes.size { not @is_marked(offset) }
 
   emit(Piece { bytes, label: none })
 }
 
 // Merges every settled mark that overlaps `first`, directly or through others.
 fn Buffer.merge_marks(edit self, first: Mark) -> Mark {
+  claim result.end >= first.end and @marks.covers_all(old @marks, result.end)
+  claim identical(self, Buffer { ..old self, marks: @marks })
+
   var merged = first
   while @marks.pop_before(merged.end) is some(mark) {
+    invariant merged.end >= first.end and @marks.covers_all(old @marks, merged.end)
+
     merged.end = max(merged.end, mark.end)
     merged.label = @labels.winner(merged.label, mark.label)
   }
@@ -350,6 +366,17 @@ spec fn Buffer.is_held_up_by(self, holdup: Holdup) -> Bool {
         and named.offset == laggard.cursor == @ring.start
     }
     :output => every cursor in @cursors { cursor.offset > @ring.start }
+  }
+}
+
+// Whether a byte that's being held has been marked.
+spec fn Buffer.is_marked(self, offset: Int) -> Bool {
+  @marks.covers(offset) or (@hiding is some(merged) and offset < merged.end)
+}
+
+spec fn Buffer.keeps_marks(self, before: Buffer) -> Bool {
+  every offset: Size {
+    if offset >= @ring.start and before.is_marked(offset) { @is_marked(offset) }
   }
 }
 
