@@ -17,9 +17,28 @@ pub type OffsetMap {
   pub readonly new_span: Span,
   pub readonly replacements: List<Replacement>,
 }
+  claim @old_span.start <= @old_span.end and @new_span.start <= @new_span.end
+  claim every each in @replacements {
+    is_within(each.old_span, @old_span) and is_within(each.new_span, @new_span)
+  }
+
+  claim every i, later in @replacements {
+    every earlier in @replacements[..i] {
+      earlier.old_span.end <= later.old_span.start and earlier.new_span.end <= later.new_span.start
+    }
+  }
+
+  // Each stretch of kept bytes has the same size on both sides.
+  claim every i in 0..=@replacements.size {
+    shift_after(@replacements[..i].last(), @new_span.start - @old_span.start)
+      == shift_before(@replacements.get(i), @new_span.end - @old_span.end)
+  }
 
 // Finds where a byte of the document went, or returns none if it's outside this map.
 pub fn OffsetMap.to_new(self, offset: Int) -> Position? {
+  claim (result is not none) == covers(@old_span, offset)
+  claim every each in @replacements { covers(each.old_span, offset) == (result == :replaced(each)) }
+
   if not @old_span.start <= offset < @old_span.end { return none }
   at = @replacements.partition_point(each => each.old_span.end <= offset)
   next = @replacements.get(at) else return :kept(@new_span.end - (@old_span.end - offset))
@@ -29,6 +48,9 @@ pub fn OffsetMap.to_new(self, offset: Int) -> Position? {
 
 // Finds where a byte of the output came from, or returns none if it's outside this map.
 pub fn OffsetMap.to_old(self, offset: Int) -> Position? {
+  claim (result is not none) == covers(@new_span, offset)
+  claim every each in @replacements { covers(each.new_span, offset) == (result == :replaced(each)) }
+
   if not @new_span.start <= offset < @new_span.end { return none }
   at = @replacements.partition_point(each => each.new_span.end <= offset)
   next = @replacements.get(at) else return :kept(@old_span.end - (@new_span.end - offset))
@@ -55,4 +77,21 @@ internal fn OffsetMap.add_replaced(edit self, old_size: Size, new_size: Size, la
   new_span = Span { start: @new_span.end, end: @new_span.end + new_size }
   @replacements.push(Replacement { old_span, new_span, label })
   (@old_span.end, @new_span.end) = (old_span.end, new_span.end)
+}
+
+// The claims above are written in terms of these definitions, which are never compiled.
+
+spec fn covers(span: Span, offset: Int) -> Bool { span.start <= offset < span.end }
+
+spec fn is_within(inner: Span, outer: Span) -> Bool {
+  outer.start <= inner.start <= inner.end <= outer.end
+}
+
+// How far the bytes just after a replacement have moved.
+spec fn shift_after(replacement: Replacement?, otherwise: Int) -> Int {
+  if replacement is some(it) { it.new_span.end - it.old_span.end } else { otherwise }
+}
+
+spec fn shift_before(replacement: Replacement?, otherwise: Int) -> Int {
+  if replacement is some(it) { it.new_span.start - it.old_span.start } else { otherwise }
 }

@@ -1,0 +1,33 @@
+// This file is only here for its proofs, and the package's users can't import it.
+
+import ./redaction { Buffer, Filled, OffsetMap }
+
+// A function that takes a closure is proved for the closures that it's given. These ports let the
+// two below answer anything, or fail, at any call.
+pub port Source {
+  next_byte() -> u8
+  count() -> Int?
+}
+
+pub port Sink {
+  accepts(bytes: [u8]) -> Bool
+}
+
+pub data Broken {}
+
+pub fn fill_from_any_source(edit buffer: Buffer) -> Filled {
+  buffer.fill((edit space) => {
+    for edit byte in space { byte = Source.next_byte() }
+    Source.count() else fail Broken {}
+  })
+}
+
+pub fn release_to_any_sink(edit buffer: Buffer) {
+  buffer.release(piece => if not Sink.accepts(piece.bytes) { fail Broken {} })
+}
+
+// A byte that was kept leads back to itself, in either direction.
+pub proof fn offsets_lead_back(map: OffsetMap, offset: Size) {
+  claim if map.to_new(offset) is some(:kept(moved)) { map.to_old(moved) == :kept(offset) }
+  claim if map.to_old(offset) is some(:kept(source)) { map.to_new(source) == :kept(offset) }
+}
