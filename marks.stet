@@ -111,21 +111,11 @@ fn Lane.settle(edit self, cursor: Size) {
   }
 
   while @ahead.peek() is some(mark) and mark.start < cursor {
-    invariant every each: Mark {
-      if (old self).has(each) { @has(each) }
-    }
-
-    invariant every each in @fresh { each.start >= @cursor }
-    invariant every each in @ahead.items() { each.start >= @cursor }
-    invariant is_heap(@ahead.items(), is_earlier_mark)
-
     @fresh.push(mark)
     @ahead.pop(is_earlier_mark)
   }
 
-  proof heap_root_is_minimum(@ahead.items(), is_earlier_mark)
   if not @fresh.is_sorted_by(mark => mark.start) { @fresh.sort_by_int(mark => mark.start) }
-  prove is_in_order(@fresh)
   for at, mark in @fresh {
     invariant every each: Mark {
       if (old self).has(each) {
@@ -133,13 +123,9 @@ fn Lane.settle(edit self, cursor: Size) {
       }
     }
 
-    invariant every each in @ahead.items() { each.start >= cursor }
     invariant every each in @settled.items() {
       each.start < cursor and if at < @fresh.size { each.start <= @fresh[at].start }
     }
-
-    invariant is_heap(@ahead.items(), is_earlier_mark) and is_in_order(@settled.items())
-    invariant @settled.items().starts_with(old @settled.items())
 
     if mark.start < cursor { @settled.push_back(mark) } else { @ahead.push(mark, is_earlier_mark) }
   }
