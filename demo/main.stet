@@ -53,7 +53,7 @@ fn main() -> u8 {
     hidden += buffer.take_map().replacements.size
   }
 
-  Log.line("hid {hidden.with_noun("range", "ranges")} in {buffer.written()} bytes")
+  Log.line("bytes read: {buffer.written()}, ranges hidden: {hidden}")
   0
 }
 
