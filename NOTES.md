@@ -16,3 +16,14 @@
 6. The map leads from each old offset to the same byte in the output, or to its label, and back.
 7. The buffer itself never stalls: whatever everyone has cleared can leave, even in the middle of a
    mark that is longer than the ring.
+
+## Other rules
+- A mark behind its checker's own cursor is refused even if those bytes are still in the ring, so
+  that the answer doesn't depend on the other checkers' pace.
+- If several checkers are equally far behind, the one that was added first is named.
+- A hidden range enters the map when its label comes out. Until then its offsets find nothing, even
+  if some of its bytes have left the ring.
+- Hidden bytes are zeroed as they leave, so the space that `fill` offers never shows them.
+- The buffer knows nothing of encodings. A mark or a slice can end inside a UTF-8 character, and the
+  text of a label isn't checked.
+- The demo stops with an error at a word of 4,096 bytes or more, since it can't check one.

@@ -1,3 +1,110 @@
 # redaction
 A streaming buffer that holds a document's bytes until several checkers have cleared them, and then
-releases them with the marked ranges replaced by labels.
+releases them with the marked ranges replaced by labels. The bytes sit in one fixed ring. Each
+checker reads at its own pace, marks ranges to hide and advances a cursor. Out come slices of the
+ring itself, and a map between old and new offsets.
+
+Add it to your program with `stet add DIR firm/redaction`, where DIR is this folder.
+
+```stet
+import firm/redaction { Buffer }
+
+fn main() {
+  var buffer = Buffer.new(capacity: 16, window: 8)
+  names = buffer.add_checker("names")
+  streets = buffer.add_checker("streets")
+  name = buffer.add_label("[NAME]", priority: 1)
+  street = buffer.add_label("[STREET]", priority: 2)
+
+  document = "At Ann Lee Row today"
+  var output = List<u8>()
+  if buffer.write(document) is :stopped(full) {
+    Console.print("took {full.accepted}, {full.holdup}")  // took 16, waiting for names at byte 0
+  }
+
+  // A real checker would read buffer.view(names). It marks first, and then advances.
+  buffer.mark(names, 3, 10, name)
+  buffer.advance(names, 16)
+  buffer.mark(streets, 7, 14, street)
+  buffer.advance(streets, 16)
+  buffer.release(piece => output.extend(piece.bytes))
+
+  :all = buffer.write(document[buffer.written()..]) else panic("there is room now")
+  buffer.end_input()
+  for checker in [names, streets] { buffer.advance(checker, buffer.written()) }
+  buffer.release(piece => output.extend(piece.bytes))
+
+  Console.print(output.utf8_lossy())  // At [STREET] today
+  if buffer.map.to_new(15) is some(:kept(offset)) { Console.print("{offset}") }  // 12
+}
+```
+
+demo/main.stet is a whole streaming loop with three real checkers, and is the one to start from:
+
+    stet build demo/main.stet -o tmp/redact
+    echo 'Ann Lee (ann@x.org) paid from 12345678' | tmp/redact 'Ann Lee'
+    [CLIENT] ([EMAIL]) paid from [ACCOUNT]
+
+## The calls
+Offsets count bytes from the start of the document, and a range leaves out its end. A call that's
+refused fails with a `Refusal`, and changes nothing.
+
+| Call | What it does |
+|-|-|
+| `Buffer.new(capacity, window)` | Makes the ring. See below for `window`. |
+| `add_checker(name)` | Adds a checker. All of them, and at least one, come before the input. |
+| `add_label(text, priority)` | Adds a replacement text, at any time. It may be empty. |
+| `write(bytes)` | Copies in what fits. If that isn't all, says how much it took and what holds it up. |
+| `fill(read)` | The same with no copy: `read` puts its bytes straight into the ring. |
+| `end_input()` | Says that the document ends here. |
+| `view(checker)` | Shows the bytes at a checker's cursor. `view_from` shows those further ahead. |
+| `mark(checker, start, end, label)` | Hides a range that this checker hasn't cleared yet. Marks can come in any order. |
+| `advance(checker, offset)` | Clears everything before `offset`, for good. |
+| `release(emit)` | Passes `emit` each piece that's ready. If it fails, that piece comes first next time. |
+| `holdup()` | If the ring is full, names the slowest checker, or the output if `release` is all that's needed. |
+| `map`, `take_map()` | The offset map, with `to_new`, `to_old` and a list of `replacements`. |
+| `written()`, `cursor(checker)`, `cleared()`, `released()`, `is_done()` | Say how far things have got. |
+
+- **Labels.** Marks that overlap, even through other marks, get one label: the highest priority, and
+  then the one added first. Marks that only touch stay apart.
+- **The window.** A view is one slice, of at least `window` bytes if that many are waiting. For that,
+  the first `window - 1` bytes of the ring are mirrored after its end. A checker that finds a match
+  cut off by the end of its view should advance only to that match's start, unless the view
+  `is_last`. One that needs more than `window` bytes at once has to read on with `view_from`, or it
+  may never see them.
+- **A range longer than the ring.** Mark it in parts, and advance to one byte before the end of each,
+  so that the next can overlap it. The bytes are dropped as they're cleared, and one label comes out.
+- **Memory.** Besides the ring, a waiting mark takes 24 bytes. The map takes 40 for each replacement,
+  so on a long stream call `take_map()` now and then, and save or drop what it returns.
+- **Tasks.** A buffer has one owner and never waits. tests/pace.tests shares one among tasks.
+
+## Speed
+bench/main.stet times the buffer alone on one core, with four checkers that lag by up to three
+quarters of the ring. Build it as you would the demo. On our test machine:
+
+| Marks | 1 MiB ring | 64 MiB ring |
+|-|-|-|
+| One in 1,000 bytes | 10 to 16 GB/s | |
+| One in 50 bytes | 1.0 to 1.3 GB/s | 0.7 to 1.0 GB/s, in order or backward |
+
+## What's proved
+These hold for calls that return.
+- A slice that's released has been cleared by every checker, and has no marked byte in it. A mark is
+  accepted exactly when it's a range that isn't empty, has been written, and starts at or after its
+  checker's cursor.
+- A byte doesn't change while it's held. A view or a released slice has the bytes that `write` was
+  given for its offsets, and a view is as long as the window promises.
+- `write` takes exactly as much as fits, and `fill` reports a full ring exactly when it is. A checker
+  that's named is at the oldest byte, and the output is named only if no checker is.
+- After a `release` that succeeds, the ring holds nothing that everyone has cleared.
+- Of two labels, the one chosen has the higher priority, or ties and was added first.
+- A kept byte that's mapped one way and then the other leads back to itself.
+
+## What's only tested
+That no unmarked byte is lost, hidden or repeated, which marks are merged and when their label comes
+out, that the map matches the output, and that the ring holds what `fill`'s reader put there. Those
+are compared with a plain version on generated runs (tests/model.tests), and a script streams 5 GiB
+and checks every byte of the output (test/large.stet).
+
+Indexes and sums are checked at run time. A `Checker` or a `Label` belongs to the buffer that made
+it. Another buffer panics if it has none at that position, and otherwise takes it for its own.
