@@ -1,7 +1,7 @@
 // The texts that stand in for hidden ranges, and the choice between two of them.
 
 // Stands for one label. Use it only with the buffer that it came from.
-pub type Label { index: Size }
+pub type Label { internal index: Size }
 
 pub Label is Equal
 
@@ -32,5 +32,7 @@ pub fn Labels.winner(self, a: Label, b: Label) -> Label {
   }
 
   (of_a, of_b) = (@entries[a.index].priority, @entries[b.index].priority)
-  if of_a > of_b or (of_a == of_b and a.index < b.index) { a } else { b }
+
+  // `or` and `and` would be branches that can't be predicted.
+  if (of_a > of_b) | ((of_a == of_b) & (a.index < b.index)) { a } else { b }
 }

@@ -1,170 +1,189 @@
-// The marks that are waiting to be released, which come in any order and leave by their starts.
+// The marks that are waiting to be released, which come in any order and leave as merged ranges.
 //
-// Once a checker's cursor has passed a mark's start, none of its later marks can come before that
-// one. So each checker has a lane that's sorted a batch at a time, and only the lanes' first marks
-// have to be compared. One heap of all the marks is slower, and more so as the ring grows.
+// A mark is filed under the block of the document that it starts in, whichever checker made it.
+// When releasing reaches a block, its marks are sorted all at once, by vector instructions.
 
-import ./labels { Label }
+import hint
+import sorted/numbers
+import ./labels { Labels }
+import ./packing { Mark, Packed, block_size, block_start, pack, unpack }
+import ./ranges { Ranges }
 
-pub data Mark { start: Size, end: Size, label: Label }
+// `settle` stops at about this many ranges, so that they stay in the processor's first cache.
+const batch_size = 128
+
+// A block that's partly settled is sorted again if it has at most this many marks for each new one.
+const marks_per_newcomer = 16
 
 pub type MarkQueue {
-  lanes: List<Lane>,
-  // One for each lane that has a settled mark.
-  heads: Heap<Head>,
+  // These are reused in a circle. `blocks[0]` is now the document's block number `first_block`.
+  blocks: List<Block>,
+  first_block: Size = 0,
+  // Every mark that starts before this offset has gone to `ranges`. Its block is the open one.
+  pub readonly settled: Size = 0,
+  ranges: Ranges = Ranges.new(),
+  // How many of the open block's packed marks have gone to `ranges`, and how many are in order.
+  taken: Size = 0,
+  sorted: Size = 0,
+  // The open block's marks that didn't pack, or came too late to be sorted with the rest.
+  strays: Heap<Mark> = Heap(),
 }
-  claim is_heap(@heads.items(), is_earlier_head)
-  claim every head in @heads.items() {
-    head.lane < @lanes.size and @lanes[head.lane].first_start() == head.start
+
+type Block { packed: List<Packed> = [], unpacked: List<Mark> = [] }
+
+// Makes a queue that takes marks that start in the `capacity` bytes from `settled` on.
+pub fn MarkQueue.new(capacity: Size) -> MarkQueue {
+  MarkQueue { blocks: List.filled(capacity.ceil_div(block_size) + 1, Block {}) }
+}
+
+pub inline fn MarkQueue.push(edit self, mark: Mark) {
+  tested claim if (old self).is_valid() and @settled <= mark.start < min(mark.end, @reach()) {
+    @is_valid() and @covers_all(old self, 0) and @covers(mark.start, mark.end)
   }
 
-  claim every index, lane in @lanes {
-    @heads.items().count(head => head.lane == index) == if lane.settled.size > 0 { 1 } else { 0 }
-  }
-
-type Lane {
-  // The marks that have come since the cursor last moved.
-  fresh: List<Mark> = [],
-  // The marks that the cursor has stopped short of. A heap saves sorting them again at each move.
-  ahead: Heap<Mark> = Heap(),
-  // The marks that start before the cursor, in order.
-  settled: Deque<Mark> = Deque(),
-  cursor: ProofOnly<Size> = proof_only(0),
-}
-  claim every mark in @fresh { mark.start >= @cursor }
-  claim every mark in @ahead.items() { mark.start >= @cursor }
-  claim every mark in @settled.items() { mark.start < @cursor }
-  claim is_heap(@ahead.items(), is_earlier_mark) and is_in_order(@settled.items())
-
-// Where a lane's first settled mark starts.
-type Head { start: Size, lane: Size }
-
-pub fn MarkQueue.new() -> MarkQueue {
-  claim result.cursors().size == 0
-
-  MarkQueue { lanes: [], heads: Heap() }
-}
-
-// Lanes are numbered from 0.
-pub fn MarkQueue.add_lane(edit self) {
-  claim @cursors() == (old self).cursors() + [0] and @covers_all(old self, 0)
-
-  @lanes.push(Lane {})
-}
-
-// The mark can't start before the lane's last cursor, and can't leave until it's settled.
-pub fn MarkQueue.push(edit self, lane: Size, mark: Mark) {
-  proved require lane < @cursors().size and mark.start >= @cursors()[lane]
-  claim @cursors() == (old self).cursors() and @covers_all(old self, 0)
-  claim every offset in mark.start..mark.end { @covers(offset) }
-
-  @lanes[lane].fresh.push(mark)
-}
-
-// Lets the lane's marks that start before `cursor` leave.
-pub fn MarkQueue.settle(edit self, lane: Size, cursor: Size) {
-  proved require lane < @cursors().size and cursor >= @cursors()[lane]
-  claim @cursors() == (old self).cursors().with_item_at(lane, cursor) and @covers_all(old self, 0)
-
-  had_head = not @lanes[lane].settled.is_empty()
-  @lanes[lane].settle(cursor)
-  if not had_head and @lanes[lane].settled.first() is some(first) {
-    @heads.push(Head { start: first.start, lane }, is_earlier_head)
+  edit block = @blocks[@index_of(mark.start)]
+  if pack(mark) is some(packed) {
+    block.packed.push(packed)
+  } else {
+    hint.cold_path()
+    block.unpacked.push(mark)
   }
 }
 
-// Returns where the earliest settled mark starts, or `limit` if that's sooner.
+// The merged ranges that are next to leave, in order. More marks may yet join the last one.
+pub fn MarkQueue.ready(self) -> [Mark] { @ranges.all() }
+
+// Returns where the first range that's ready starts, or `limit` if that's sooner.
 pub fn MarkQueue.next_start(self, limit: Size) -> Size {
   claim result <= limit
-  claim if @cursors().all(cursor => limit <= cursor) {
-    every offset in 0..result { not @covers(offset) }
-  }
 
-  proof heap_root_is_minimum(@heads.items(), is_earlier_head)
-  if @heads.peek() is some(head) { min(head.start, limit) } else { limit }
+  if @ready().first() is some(range) { min(range.start, limit) } else { limit }
 }
 
-// Removes the earliest settled mark, if it starts before `limit`.
-pub inline fn MarkQueue.pop_before(edit self, limit: Size) -> Mark? {
-  claim @cursors() == (old self).cursors()
-  claim @covers_all(old self, if result is some(mark) { mark.end } else { 0 })
+pub fn MarkQueue.drop_ready(edit self, count: Size) {
+  require 1 <= count <= @ready().size
+  tested claim if (old self).is_valid() { @covers_all(old self, (old self).ready()[count - 1].end) }
 
-  head = try @heads.peek()
-  if head.start >= limit { return none }
+  @ranges.drop_first(count)
+}
 
-  edit settled = @lanes[head.lane].settled
-  mark = settled.pop_front() else panic("a lane that has a head isn't empty")
-  if settled.first() is some(next) {
-    @heads.replace_first(Head { start: next.start, lane: head.lane }, is_earlier_head)
+// Merges marks that start before `limit`, at least until no more of those can join the first range
+// that's ready. From now on, no mark may be pushed that starts before `limit`.
+pub fn MarkQueue.settle(edit self, limit: Size, labels: Labels) {
+  tested claim if (old self).is_valid() { @is_valid() and @covers_all(old self, 0) }
+  tested claim if (old self).is_valid() {
+    every mark in @waiting() { mark.start >= @next_start(limit) }
+  }
+
+  if @ready().size >= 2 or @settled >= limit { return }
+  @ranges.compact()
+  while @settled < limit and @ready().size < batch_size { @settle_open_block(limit, labels) }
+}
+
+fn MarkQueue.settle_open_block(edit self, limit: Size, labels: Labels) {
+  hint.no_inline()
+  (open, base) = (@index_of(@settled), block_start(@settled))
+  end = min(limit, base + block_size)
+  @sort_newcomers(open, base)
+
+  while @strays.peek() is some(stray) and stray.start < end {
+    @take_packed(open, stray.start, labels)
+    @ranges.add(stray, labels)
+    @strays.pop(is_earlier)
+  }
+
+  @take_packed(open, end, labels)
+  @settled = end
+  if end == base + block_size { @close_block(open) }
+}
+
+// Puts the marks that have come to the open block since it was last settled in order.
+fn MarkQueue.sort_newcomers(edit self, open: Size, base: Size) {
+  edit block = @blocks[open]
+  for mark in block.unpacked { @strays.push(mark, is_earlier) }
+  empty(edit block.unpacked, max_kept: 256)
+
+  newcomers = block.packed.size - @sorted
+  if newcomers == 0 { return }
+  if @sorted - @taken <= newcomers * marks_per_newcomer {
+    numbers.sort_u32s(edit block.packed[@taken..])
+    @sorted = block.packed.size
   } else {
-    @heads.pop(is_earlier_head)
+    for packed in block.packed[@sorted..] { @strays.push(unpack(packed, base), is_earlier) }
+    block.packed.truncate(@sorted)
   }
-
-  mark
 }
 
-fn Lane.settle(edit self, cursor: Size) {
-  proved require cursor >= @cursor
-  claim @cursor == cursor and @settled.items().starts_with(old @settled.items())
-  claim every mark: Mark {
-    if (old self).has(mark) { @has(mark) }
+// Moves the open block's packed marks that start before `limit` to the ranges.
+inline fn MarkQueue.take_packed(edit self, open: Size, limit: Size, labels: Labels) {
+  base = block_start(@settled)
+  rest = @blocks[open].packed[@taken..]
+  count = if limit == base + block_size {
+    rest.size
+  } else {
+    rest.partition_point(packed => unpack(packed, base).start < limit)
   }
 
-  while @ahead.peek() is some(mark) and mark.start < cursor {
-    @fresh.push(mark)
-    @ahead.pop(is_earlier_mark)
-  }
-
-  if not @fresh.is_sorted_by(mark => mark.start) { @fresh.sort_by_int(mark => mark.start) }
-  for at, mark in @fresh {
-    invariant every each: Mark {
-      if (old self).has(each) {
-        @fresh[at..].has(each) or @ahead.items().has(each) or @settled.items().has(each)
-      }
-    }
-
-    invariant every each in @settled.items() {
-      each.start < cursor and if at < @fresh.size { each.start <= @fresh[at].start }
-    }
-
-    if mark.start < cursor { @settled.push_back(mark) } else { @ahead.push(mark, is_earlier_mark) }
-  }
-
-  @fresh.clear()
-  @cursor = proof_only(cursor)
+  if count > 0 { @ranges.add_packed(rest[..count], base, labels) }
+  @taken += count
 }
 
-fn is_earlier_head(a: Head, b: Head) -> Bool { a.start < b.start }
+fn MarkQueue.close_block(edit self, open: Size) {
+  empty(edit @blocks[open].packed, max_kept: 1024)
+  (@taken, @sorted) = (0, 0)
+  if open == @blocks.size - 1 { @first_block += @blocks.size }
+  if @blocks.get(open + 3) is some(ahead) { ahead.packed.prefetch(0) }
+}
 
-fn is_earlier_mark(a: Mark, b: Mark) -> Bool { a.start < b.start }
+// A block keeps its memory for the next lap, unless a burst of marks has made that large.
+inline fn empty<T>(edit list: List<T>, max_kept: Int) {
+  if list.size <= max_kept { list.clear() } else { list = [] }
+}
+
+fn MarkQueue.index_of(self, offset: Size) -> Int {
+  at = offset / block_size - @first_block
+  if at < @blocks.size { at } else { at - @blocks.size }
+}
+
+fn is_earlier(a: Mark, b: Mark) -> Bool { a.start < b.start }
 
 // The claims above are written in terms of these definitions, which are never compiled.
 
-// How far each lane has been settled.
-pub spec fn MarkQueue.cursors(self) -> [Int] { @lanes.map(lane => Int(lane.cursor)) }
+// Where the last block ends.
+pub spec fn MarkQueue.reach(self) -> Int { block_start(@settled) + @blocks.size * block_size }
 
-// Whether a waiting mark hides the byte at `offset`.
-pub spec fn MarkQueue.covers(self, offset: Int) -> Bool {
-  any lane in @lanes {
-    any mark: Mark { lane.has(mark) and mark.start <= offset < mark.end }
-  }
+// Whether one waiting mark hides everything from `start` up to `end`.
+pub spec fn MarkQueue.covers(self, start: Int, end: Int) -> Bool {
+  any mark in @waiting() { mark.start <= start and end <= mark.end }
 }
 
-// Whether each byte from `start` on that was covered before is still covered.
-pub spec fn MarkQueue.covers_all(self, before: MarkQueue, start: Int) -> Bool {
-  every offset: Size {
-    if offset >= start and before.covers(offset) { @covers(offset) }
-  }
+// Whether each mark that was waiting before, and ends after `offset`, is still covered.
+pub spec fn MarkQueue.covers_all(self, before: MarkQueue, offset: Int) -> Bool {
+  every mark in before.waiting() { mark.end <= offset or @covers(mark.start, mark.end) }
 }
 
-spec fn Lane.has(self, mark: Mark) -> Bool {
-  @fresh.has(mark) or @ahead.items().has(mark) or @settled.items().has(mark)
+pub spec fn MarkQueue.is_valid(self) -> Bool {
+  0 <= @settled / block_size - @first_block < @blocks.size
+    and @reach() + block_size <= Size.largest()
+    and @taken <= @sorted <= @blocks[@index_of(@settled)].packed.size
+    and @blocks[@index_of(@settled)].packed[@taken..@sorted].is_sorted()
+    and is_heap(@strays.items(), is_earlier)
+    and @ready().all(range => range.start < min(range.end, @settled))
+    and @waiting()[@ready().size..].all(mark => @settled <= mark.start < mark.end)
+    and (every at in 1..@ready().size { @ready()[at - 1].end <= @ready()[at].start })
+    and every ahead in 0..@blocks.size {
+      @filed(ahead).all(mark => mark.start / block_size == @settled / block_size + ahead)
+    }
 }
 
-spec fn Lane.first_start(self) -> Size? { @settled.items().first()?.start }
+spec fn MarkQueue.waiting(self) -> [Mark] {
+  @ready() + @strays.items() + range_list(0, @blocks.size).flat_map(ahead => @filed(ahead))
+}
 
-spec fn is_in_order(marks: [Mark]) -> Bool {
-  every i in 0..marks.size {
-    every j in 0..i { marks[j].start <= marks[i].start }
-  }
+// The marks in the block that's `ahead` places after the open one.
+spec fn MarkQueue.filed(self, ahead: Int) -> [Mark] {
+  base = block_start(@settled) + ahead * block_size
+  block = @blocks[@index_of(base)]
+  block.packed[if ahead == 0 { @taken } else { 0 }..].map(each => unpack(each, base))
+    + block.unpacked
 }

@@ -1,43 +1,86 @@
-import ./labels { Labels }
+import ./labels { Label }
 
-type LaneNumber = Int where 0 <= it <= 4
-type Step = push(LaneNumber, u8) | settle(LaneNumber, u8) | pop_before(u8)
+type Step = push(u16, u16, u8) | take_before(u16)
 
-test "settled marks leave by their starts, as from a list that's searched" (steps: List<Step>) {
-  var labels = Labels.new(), queue = MarkQueue.new()
-  var cursors = [0; 5], waiting = List<(Int, Mark)>()
-  label = labels.add("X", 0)
-  for _ in cursors { queue.add_lane() }
+// The sizes and labels on either side of what can be packed, and a few ordinary ones.
+const sizes = [1, 2, 7, 60, 1023, 1024, 5000]
+const label_numbers = [0, 1, 2, 1023, 1024]
 
-  for index, step in steps {
+fn many_labels() -> Labels {
+  var labels = Labels.new()
+  for index in 0..=1024 { _ = labels.add("", index % 2) }
+  labels
+}
+
+// Takes every range that no mark from `limit` on could join.
+fn MarkQueue.take_before(edit self, limit: Size, labels: Labels) -> List<Mark> {
+  var taken = List<Mark>()
+  loop {
+    @settle(limit, labels)
+    range = @ready().first() else return taken
+    if range.end > limit { return taken }
+    taken.push(range)
+    @drop_ready(1)
+  }
+}
+
+fn plain_ranges(marks: [Mark], labels: Labels) -> List<Mark> {
+  var merged = List<Mark>()
+  for mark in marks.sorted_by(each => each.start) {
+    if edit merged.last() is some(range) and mark.start < range.end {
+      range.end = max(range.end, mark.end)
+      range.label = labels.winner(range.label, mark.label)
+    } else {
+      merged.push(mark)
+    }
+  }
+
+  merged
+}
+
+test "marks leave merged and in order, as from a list that's sorted" (steps: List<Step>) {
+  capacity = each(16, block_size, 9000)
+  labels = many_labels()
+  var queue = MarkQueue.new(capacity), cleared = 0, pushed = List<Mark>(), taken = List<Mark>()
+  for step in steps {
     match step {
-      :push(lane, distance) => {
-        start = cursors[lane] + distance % 16
-        mark = Mark { start, end: start + 1 + index, label }
-        queue.push(lane, mark)
-        waiting.push((lane, mark))
+      :push(distance, size, label) => {
+        start = cleared + Int(distance) % capacity
+        index = label_numbers[label % 5]
+        mark = Mark { start, end: start + sizes[size % 7], label: Label { index } }
+        queue.push(mark)
+        pushed.push(mark)
       }
-      :settle(lane, distance) => {
-        cursors[lane] += distance % 16
-        queue.settle(lane, cursors[lane])
-      }
-      :pop_before(limit) => {
-        ready = waiting.filter(((lane, mark)) => mark.start < min(cursors[lane], Int(limit)))
-        earliest = ready.map(((_, mark)) => mark.start).min()
-        expect queue.next_start(limit) == (earliest else Size(limit))
-        popped = queue.pop_before(limit)
-        expect popped?.start == earliest
-        if popped is some(mark) {
-          waiting.remove(try waiting.find_where(each => each.1 == mark))
-        }
+      :take_before(distance) => {
+        cleared += Int(distance) % (capacity + 1)
+        taken.append(queue.take_before(cleared, labels))
+        expect taken == plain_ranges(pushed, labels).filter(range => range.end <= cleared)
       }
     }
   }
 
-  for lane in 0..cursors.size { queue.settle(lane, cursors[lane] + 16) }
-  for start in waiting.map(((_, mark)) => mark.start).sorted() {
-    expect queue.pop_before(Size.largest())?.start == start
-  }
+  taken.append(queue.take_before(cleared + capacity + 5000, labels))
+  expect taken == plain_ranges(pushed, labels) and queue.ready().is_empty()
+}
 
-  expect queue.pop_before(Size.largest()) is none
+test "marks that come after their block was sorted still leave in order" {
+  labels = many_labels()
+  var queue = MarkQueue.new(block_size)
+  early = List.filled_by(40, i => Mark {
+    start: 400 - 10 * i,
+    end: 402 - 10 * i,
+    label: Label { index: 0 },
+  })
+
+  for mark in early { queue.push(mark) }
+  first = queue.take_before(15, labels)
+
+  late = List.filled_by(each(1, 2, 9), i => Mark {
+    start: 99 - 9 * i,
+    end: 101 - 9 * i,
+    label: Label { index: 1 },
+  })
+
+  for mark in late { queue.push(mark) }
+  expect first + queue.take_before(500, labels) == plain_ranges(early + late, labels)
 }

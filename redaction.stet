@@ -6,18 +6,16 @@
 pub module
 
 import ./labels { Labels }
-import ./marks { Mark, MarkQueue }
+import ./marks { MarkQueue }
 import ./offsets
+import ./packing { Mark }
 import ./ring { Ring }
 
 pub unique type Buffer {
   ring: Ring,
   cursors: List<Cursor> = [],
   labels: Labels = Labels.new(),
-  marks: MarkQueue = MarkQueue.new(),
-  // The merged marks that cover the ring's oldest byte, once releasing has reached them. Their
-  // earlier bytes may be gone, but their label waits until no other mark can join them.
-  hiding: Mark? = none,
+  marks: MarkQueue,
   has_input_ended: Bool = false,
   // The map of what has been emitted since the last call of `take_map`.
   pub readonly map: OffsetMap = OffsetMap.starting_at(0, 0),
@@ -25,10 +23,8 @@ pub unique type Buffer {
   // Nothing leaves the ring until every checker has cleared it, and there's always one to wait for.
   claim every cursor in @cursors { @ring.start <= cursor.offset <= @ring.end }
   claim @ring.end == 0 or @cursors.size > 0
-  claim @marks.cursors().size == @cursors.size
-  claim every index, cursor in @cursors { @marks.cursors()[index] == cursor.offset }
-  // A marked byte stays marked for as long as it's held.
-  claim every pub method { @keeps_marks(old self) }
+  // A marked byte stays marked for as long as it's held. `mark` and `release` claim that too.
+  claim every pub method except [mark, release] { identical(@marks, old @marks) }
   // Only `release` frees a byte, and nothing changes one that's being held.
   claim every pub method {
     @ring.continues((old self).ring) and @ring.end >= old @ring.end
@@ -119,9 +115,10 @@ pub fn Buffer.new(capacity: Int, window: Int) -> Buffer fails Refusal {
   }
 
   claim if succeeds { result.written() == 0 }
+  tested claim if succeeds { result.has_valid_marks() }
 
   if not 1 <= window <= capacity { fail :bad_window }
-  Buffer { ring: Ring.new(capacity, window) }
+  Buffer { ring: Ring.new(capacity, window), marks: MarkQueue.new(capacity) }
 }
 
 // Adds a checker, which has to clear every byte. It's too late once there is input, since some of
@@ -134,7 +131,6 @@ pub fn Buffer.add_checker(edit self, name: Str) -> Checker fails Refusal {
 
   if @written() > 0 { fail :input_has_begun }
   @cursors.push(Cursor { name, offset: 0 })
-  @marks.add_lane()
   Checker { index: @cursors.size - 1 }
 }
 
@@ -209,18 +205,16 @@ pub fn Buffer.view_from(self, checker: Checker, offset: Int) -> View fails Refus
 // come in any order, and can overlap.
 pub fn Buffer.mark(edit self, checker: Checker, start: Int, end: Int, label: Label) fails Refusal {
   claim succeeds == (@cursor(checker) <= start < end <= @written())
-  claim if succeeds {
-    every offset in start..end { @is_marked(offset) }
-  } else {
-    identical(self, old self)
-  }
+  claim if fails { identical(self, old self) }
+  tested claim @keeps_marks(old self)
+  tested claim if succeeds and (old self).has_valid_marks() { @marks.covers(start, end) }
 
   if not @labels.has(label) { panic("the label is from another buffer") }
 
   // Accepting this would leave text showing whenever a caller passed a size in place of an end.
   if end <= start { fail :empty_range }
   @check_uncleared(checker, start, end)
-  @marks.push(checker.index, Mark { start, end, label })
+  @marks.push(Mark { start, end, label })
 }
 
 // Moves the checker's cursor forward, which clears every byte before `offset` for good.
@@ -234,29 +228,24 @@ pub fn Buffer.advance(edit self, checker: Checker, offset: Int) fails Refusal {
 
   @check_uncleared(checker, offset, offset)
   @cursors[checker.index].offset = offset
-  @marks.settle(checker.index, offset)
 }
 
 // Passes everything that all the checkers have cleared to `emit`, in order. If `emit` fails, the
 // piece that it was given stays in the buffer, and the next call begins with it.
 pub fn Buffer.release<E>(edit self, emit: fn(Piece) fails E) fails E {
   claim if succeeds { @released() == @cleared() }
+  tested claim @keeps_marks(old self)
 
   cleared = @cleared()
   while @released() < cleared {
-    invariant @keeps_marks(old self)
-
-    if @hiding is none { @hiding = @marks.pop_before(@released() + 1) }
-    if @hiding is some(first) {
-      merged = @merge_marks(first)
-      @hiding = merged
-
+    @marks.settle(cleared, @labels)
+    if @marks.ready().first() is some(merged) and merged.start <= @released() {
       // A later mark starts at `cleared` or beyond, so it can only join one that ends past there.
       if merged.end <= cleared {
         text = @labels.text(merged.label)
         emit(Piece { bytes: text, label: merged.label })
         @map.add_replaced(merged.end - merged.start, text.size, merged.label)
-        @hiding = none
+        @marks.drop_ready(1)
       }
 
       @ring.erase_before(min(merged.end, cleared))
@@ -310,25 +299,8 @@ pub fn Buffer.is_done(self) -> Bool { @has_input_ended and @released() == @writt
 fn Buffer.emit_oldest<E>(self, bytes: [u8], emit: fn(Piece) fails E) fails E {
   proved require @ring.shows(@released(), bytes)
   proved require every cursor in @cursors { @released() + bytes.size <= cursor.offset }
-  proved require every offset in @released()..@released() + bytes.size { not @is_marked(offset) }
 
   emit(Piece { bytes, label: none })
-}
-
-// Merges every settled mark that overlaps `first`, directly or through others.
-fn Buffer.merge_marks(edit self, first: Mark) -> Mark {
-  claim result.end >= first.end and @marks.covers_all(old @marks, result.end)
-  claim identical(self, Buffer { ..old self, marks: @marks })
-
-  var merged = first
-  while @marks.pop_before(merged.end) is some(mark) {
-    invariant merged.end >= first.end and @marks.covers_all(old @marks, merged.end)
-
-    merged.end = max(merged.end, mark.end)
-    merged.label = @labels.winner(merged.label, mark.label)
-  }
-
-  merged
 }
 
 fn Buffer.check_input(self) fails Refusal {
@@ -369,15 +341,17 @@ spec fn Buffer.is_held_up_by(self, holdup: Holdup) -> Bool {
   }
 }
 
-// Whether a byte that's being held has been marked.
-spec fn Buffer.is_marked(self, offset: Int) -> Bool {
-  @marks.covers(offset) or (@hiding is some(merged) and offset < merged.end)
+spec fn Buffer.keeps_marks(self, before: Buffer) -> Bool {
+  if before.has_valid_marks() {
+    @has_valid_marks() and @marks.covers_all(before.marks, @ring.start)
+  }
 }
 
-spec fn Buffer.keeps_marks(self, before: Buffer) -> Bool {
-  every offset: Size {
-    if offset >= @ring.start and before.is_marked(offset) { @is_marked(offset) }
-  }
+// Whether the queue would take any mark that a checker may still make.
+spec fn Buffer.has_valid_marks(self) -> Bool {
+  @marks.is_valid()
+    and @marks.settled <= @cleared()
+    and @ring.start + @ring.capacity <= @marks.reach()
 }
 
 spec fn Buffer.is_true_view(self, view: View) -> Bool {

@@ -1,0 +1,33 @@
+// Nearly every mark is short and has one of the first labels, and so fits in 32 bits, given the
+// block of the document that it starts in.
+
+import ./labels { Label }
+
+pub const block_size = 4096
+
+const size_limit = 1024
+const label_limit = 1024
+
+pub data Mark { start: Size, end: Size, label: Label }
+
+// From the top: the mark's start within its block, its size and its label. So sorting these as
+// numbers sorts a block's marks by their starts.
+pub type Packed = u32
+
+// Returns none if the mark doesn't fit.
+pub inline fn pack(mark: Mark) -> Packed? {
+  claim if result is some(packed) { unpack(packed, block_start(mark.start)) == mark }
+
+  size = mark.end - mark.start
+  if not (0 <= size < size_limit and mark.label.index < label_limit) { return none }
+  u32((mark.start % block_size * size_limit + size) * label_limit + mark.label.index)
+}
+
+// `base` is where the mark's block starts.
+pub inline fn unpack(packed: Packed, base: Size) -> Mark {
+  start = base + packed / (size_limit * label_limit)
+  size = packed / label_limit % size_limit
+  Mark { start, end: start + size, label: Label { index: packed % label_limit } }
+}
+
+pub fn block_start(offset: Size) -> Size { offset - offset % block_size }
