@@ -72,10 +72,14 @@ internal fn OffsetMap.add_kept(edit self, size: Size) {
   @new_span.end += size
 }
 
-internal fn OffsetMap.add_replaced(edit self, old_size: Size, new_size: Size, label: Label) {
-  old_span = Span { start: @old_span.end, end: @old_span.end + old_size }
-  new_span = Span { start: @new_span.end, end: @new_span.end + new_size }
+// The bytes between the map's end and `old_span` were kept.
+internal inline fn OffsetMap.add_replaced(edit self, old_span: Span, new_size: Size, label: Label) {
+  require @old_span.end <= old_span.start <= old_span.end
+
+  new_start = @new_span.end + (old_span.start - @old_span.end)
+  new_span = Span { start: new_start, end: new_start + new_size }
   @replacements.push(Replacement { old_span, new_span, label })
+  @replacements.prefetch(@replacements.size + 32)  // A large map's spare room isn't in the cache.
   (@old_span.end, @new_span.end) = (old_span.end, new_span.end)
 }
 

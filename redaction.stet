@@ -5,6 +5,7 @@
 
 pub module
 
+import hint
 import ./labels { Labels }
 import ./marks { MarkQueue }
 import ./offsets
@@ -239,22 +240,7 @@ pub fn Buffer.release<E>(edit self, emit: fn(Piece) fails E) fails E {
   cleared = @cleared()
   while @released() < cleared {
     @marks.settle(cleared, @labels)
-    if @marks.ready().first() is some(merged) and merged.start <= @released() {
-      // A later mark starts at `cleared` or beyond, so it can only join one that ends past there.
-      if merged.end <= cleared {
-        text = @labels.text(merged.label)
-        emit(Piece { bytes: text, label: merged.label })
-        @map.add_replaced(merged.end - merged.start, text.size, merged.label)
-        @marks.drop_ready(1)
-      }
-
-      @ring.erase_before(min(merged.end, cleared))
-    } else {
-      bytes = @ring.oldest(@marks.next_start(cleared))
-      @emit_oldest(bytes, emit)
-      @map.add_kept(bytes.size)
-      @ring.drop_before(@released() + bytes.size)
-    }
+    if @has_batch(cleared) { @release_batch(cleared, emit) } else { @release_piece(cleared, emit) }
   }
 }
 
@@ -295,10 +281,76 @@ pub fn Buffer.released(self) -> Size { @ring.start }
 // Whether the input has ended and all of it has been released.
 pub fn Buffer.is_done(self) -> Bool { @has_input_ended and @released() == @written() }
 
+// Whether the ranges that are ready, apart from the last, lie in one slice of cleared bytes.
+fn Buffer.has_batch(self, cleared: Size) -> Bool {
+  ready = @marks.ready()
+  ready.size > 2
+    and ready[0].start >= @released()
+    and ready[ready.size - 2].end <= @released() + @ring.oldest(cleared).size
+}
+
+// Does the work of many calls of `release_piece`, but frees the ring's bytes once, at the end.
+fn Buffer.release_batch<E>(edit self, cleared: Size, emit: fn(Piece) fails E) fails E {
+  hint.no_inline()
+  (bytes, start, ready) = (@ring.oldest(cleared), @released(), @marks.ready())
+  var at = start, count: Size = 0
+  {
+    for range in ready[..ready.size - 1] {
+      if range.start > at {
+        emit_kept(@ring, @cursors, at, bytes[at - start..range.start - start], emit)
+        at = range.start
+      }
+
+      text = @labels.text(range.label)
+      emit(Piece { bytes: text, label: range.label })
+      @map.add_replaced(Span { start: range.start, end: range.end }, text.size, range.label)
+      (at, count) = (range.end, count + 1)
+    }
+  } catch failure {
+    @free_batch(at, count)
+    fail failure
+  }
+
+  @free_batch(at, count)
+}
+
+fn Buffer.free_batch(edit self, end: Size, count: Size) {
+  @map.add_kept(end - @map.old_span.end)
+  @ring.erase_ranges_before(end, @marks.ready()[..count])
+  if count > 0 { @marks.drop_ready(count) }
+}
+
+// Releases the oldest bytes, as far as the next start or end of a range.
+fn Buffer.release_piece<E>(edit self, cleared: Size, emit: fn(Piece) fails E) fails E {
+  if @marks.ready().first() is some(range) and range.start <= @released() {
+    // A later mark starts at `cleared` or beyond, so it can only join a range that ends past there.
+    // Until none can, the range's bytes leave the ring, but its label waits.
+    if range.end <= cleared {
+      text = @labels.text(range.label)
+      emit(Piece { bytes: text, label: range.label })
+      @map.add_replaced(Span { start: range.start, end: range.end }, text.size, range.label)
+      @marks.drop_ready(1)
+    }
+
+    @ring.erase_before(min(range.end, cleared))
+  } else {
+    bytes = @ring.oldest(@marks.next_start(cleared))
+    emit_kept(@ring, @cursors, @released(), bytes, emit)
+    @map.add_kept(bytes.size)
+    @ring.drop_before(@released() + bytes.size)
+  }
+}
+
 // This is the only way out for the document's own bytes.
-fn Buffer.emit_oldest<E>(self, bytes: [u8], emit: fn(Piece) fails E) fails E {
-  proved require @ring.shows(@released(), bytes)
-  proved require every cursor in @cursors { @released() + bytes.size <= cursor.offset }
+inline fn emit_kept<E>(
+  ring: Ring,
+  cursors: [Cursor],
+  start: Size,
+  bytes: [u8],
+  emit: fn(Piece) fails E,
+) fails E {
+  proved require ring.shows(start, bytes)
+  proved require every cursor in cursors { start + bytes.size <= cursor.offset }
 
   emit(Piece { bytes, label: none })
 }

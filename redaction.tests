@@ -186,6 +186,26 @@ test "a piece that couldn't be emitted comes first the next time" {
   expect buffer.drain() == "X" and buffer.is_done()
 }
 
+test "an output that fails in the middle of a batch loses and repeats nothing" {
+  var buffer = Buffer.new(12, window: 1)
+  checker = buffer.add_checker("digits")
+  label = buffer.add_label("X", priority: 0)
+  _ = buffer.write("a1b2c3d4e5f6")
+  for start in 1..12 by 2 { buffer.mark(checker, start, start + 1, label) }
+  buffer.advance(checker, 12)
+
+  accepted = each(0..12)
+  var output = List<u8>()
+  expect buffer.release(piece => {
+    if output.size == accepted { fail DiskFull {} }
+    output.extend(piece.bytes)
+  }) fails DiskFull {}
+
+  expect buffer.released() == accepted and buffer.map.new_span.end == accepted
+  expect output.utf8_lossy() + buffer.drain() == "aXbXcXdXeXfX"
+  expect buffer.map.replacements.map(it => it.new_span.start) == [1, 3, 5, 7, 9, 11]
+}
+
 test "the map leads from old offsets to new ones, and back" {
   var buffer = Buffer.new(32, window: 1)
   checker = buffer.add_checker("names")

@@ -1,6 +1,9 @@
 // A fixed block of memory that holds one stretch of a longer document, addressed by the document's
 // own offsets.
 
+import hint
+import ./packing { Mark }
+
 // The ring holds the document from `start` up to `end`, beginning at the index `head`.
 //
 // The first few bytes of the ring are repeated after its last one. That mirror lets a reader see
@@ -87,6 +90,40 @@ pub fn Ring.erase_before(edit self, offset: Size) {
   before_seam = min(count, @capacity - at)
   @bytes[at..at + before_seam].fill(0)
   @bytes[..count - before_seam].fill(0)
+}
+
+// Frees the bytes before `offset`, which isn't past the seam, and zeroes those in `hidden`.
+pub fn Ring.erase_ranges_before(edit self, offset: Size, hidden: [Mark]) {
+  require @start <= offset <= @end
+  claim @start == offset and @end == old @end and @continues(old self)
+
+  (at, start) = (@head, @start)
+  if at + (offset - start) > @capacity { panic("the ranges cross the seam") }
+  @drop_before(offset)
+  zero_ranges(edit @bytes[at..at + (offset - start)], start, hidden)
+}
+
+// `bytes` is the document from the offset `start` on.
+simd fn zero_ranges(edit bytes: [u8], start: Size, ranges: [Mark]) {
+  hint.no_inline()
+
+  // A short range is masked out of a row of 64 bytes, with no branch on its size. Loading a row
+  // that overlaps one just stored would stall, so neighbors are left to different passes.
+  for pass in 0..3 {
+    for index in pass..ranges.size by 3 {
+      (at, size) = (ranges[index].start - start, ranges[index].end - ranges[index].start)
+      if 0 <= size <= 64 and at + 64 <= bytes.size {
+        edit row = bytes[at..at + 64]
+        count = u8(size)
+        for k in 0..64 {
+          row[k] = if u8(k) < count { 0 } else { row[k] }
+        }
+      } else {
+        hint.cold_path()
+        bytes[at..at + size].fill(0)
+      }
+    }
+  }
 }
 
 fn Ring.append(edit self, bytes: [u8]) {

@@ -1,3 +1,5 @@
+import ./labels { Label }
+
 test "a full ring takes no more, and keeps what it has" {
   var ring = Ring.new(4, 1)
   expect ring.write("abcdef") == 4 and ring.write("g") == 0
@@ -10,6 +12,20 @@ test "a view crosses the seam, but the oldest bytes stop at it" {
   ring.drop_before(5)
   expect ring.write("ghijk") == 5
   expect ring.view(5) == "fgh" and ring.view(6) == "ghijk" and ring.oldest(11) == "f"
+}
+
+test "only the hidden bytes are zeroed, whatever their size and however near the end" {
+  (size, tail) = (each(1, 31, 32, 63, 64, 65), each(0, 1, 70))
+  end = 4 + size + tail
+  var ring = Ring.new(end + 1, 1)
+  _ = ring.write("x".repeat(end + 1))
+
+  label = Label { index: 0 }
+  ring.erase_ranges_before(end, [
+    Mark { start: 1, end: 3, label },
+    Mark { start: 4, end: 4 + size, label },
+  ])
+  expect ring.space() == "x\0\0x{"\0".repeat(size)}{"x".repeat(tail)}" and ring.view(end) == "x"
 }
 
 type Capacity = Int where 1 <= it <= 9
