@@ -1,6 +1,7 @@
 // The map between offsets in the document (old) and in the output (new).
 
 import ./labels { Label }
+import ./search { first_above }
 
 pub data Span { start: Size, end: Size }
 
@@ -40,7 +41,7 @@ pub fn OffsetMap.to_new(self, offset: Int) -> Position? {
   claim every each in @replacements { covers(each.old_span, offset) == (result == :replaced(each)) }
 
   if not @old_span.start <= offset < @old_span.end { return none }
-  at = @replacements.partition_point(each => each.old_span.end <= offset)
+  at = first_above(@replacements, offset, each => each.old_span.end)
   next = @replacements.get(at) else return :kept(@new_span.end - (@old_span.end - offset))
   if offset >= next.old_span.start { return :replaced(next) }
   :kept(next.new_span.start - (next.old_span.start - offset))
@@ -52,7 +53,7 @@ pub fn OffsetMap.to_old(self, offset: Int) -> Position? {
   claim every each in @replacements { covers(each.new_span, offset) == (result == :replaced(each)) }
 
   if not @new_span.start <= offset < @new_span.end { return none }
-  at = @replacements.partition_point(each => each.new_span.end <= offset)
+  at = first_above(@replacements, offset, each => each.new_span.end)
   next = @replacements.get(at) else return :kept(@old_span.end - (@new_span.end - offset))
   if offset >= next.new_span.start { return :replaced(next) }
   :kept(next.old_span.start - (next.new_span.start - offset))
