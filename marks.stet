@@ -106,7 +106,7 @@ fn MarkQueue.sort_newcomers(edit self, open: Size, base: Size) {
   newcomers = block.packed.size - @sorted
   if newcomers == 0 { return }
   if @sorted - @taken <= newcomers * marks_per_newcomer {
-    numbers.sort_u32s(edit block.packed[@taken..])
+    if block.packed.size - @taken > 1 { numbers.sort_u32s(edit block.packed[@taken..]) }
     @sorted = block.packed.size
   } else {
     for packed in block.packed[@sorted..] { @strays.push(unpack(packed, base), is_earlier) }
@@ -121,7 +121,7 @@ inline fn MarkQueue.take_packed(edit self, open: Size, limit: Size, labels: Labe
   count = if limit == base + block_size {
     rest.size
   } else {
-    rest.partition_point(packed => unpack(packed, base).start < limit)
+    rest.find_where(packed => unpack(packed, base).start >= limit) else rest.size
   }
 
   if count > 0 { @ranges.add_packed(rest[..count], base, labels) }

@@ -15,6 +15,8 @@ import ./ring { Ring }
 pub unique type Buffer {
   ring: Ring,
   cursors: List<Cursor> = [],
+  // The checker that was the slowest at the last release. It usually still is.
+  slowest: Size = 0,
   labels: Labels = Labels.new(),
   marks: MarkQueue,
   has_input_ended: Bool = false,
@@ -237,7 +239,9 @@ pub fn Buffer.release<E>(edit self, emit: fn(Piece) fails E) fails E {
   claim if succeeds { @released() == @cleared() }
   tested claim @keeps_marks(old self)
 
+  if @cursors.get(@slowest) is some(cursor) and cursor.offset == @released() { return }
   cleared = @cleared()
+  @slowest = @cursors.find_where(cursor => cursor.offset == cleared) else 0
   while @released() < cleared {
     @marks.settle(cleared, @labels)
     if @has_batch(cleared) { @release_batch(cleared, emit) } else { @release_piece(cleared, emit) }

@@ -43,7 +43,7 @@ pub fn Ring.write(edit self, bytes: [u8]) -> Size {
   at = @index_of(@end)
   before_seam = min(count, @capacity - at)
   @append(bytes[..before_seam])
-  @append(bytes[before_seam..count])
+  if before_seam < count { @append(bytes[before_seam..count]) }
   count
 }
 
@@ -89,7 +89,7 @@ pub fn Ring.erase_before(edit self, offset: Size) {
   @drop_before(offset)
   before_seam = min(count, @capacity - at)
   @bytes[at..at + before_seam].fill(0)
-  @bytes[..count - before_seam].fill(0)
+  if before_seam < count { @bytes[..count - before_seam].fill(0) }
 }
 
 // Frees the bytes before `offset`, which isn't past the seam, and zeroes those in `hidden`.
