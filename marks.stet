@@ -101,7 +101,7 @@ fn MarkQueue.settle_open_block(edit self, limit: Size, labels: Labels) {
 fn MarkQueue.sort_newcomers(edit self, open: Size, base: Size) {
   edit block = @blocks[open]
   for mark in block.unpacked { @strays.push(mark, is_earlier) }
-  empty(edit block.unpacked, max_kept: 256)
+  empty(edit block.unpacked, max_kept: block_size / 24)
 
   newcomers = block.packed.size - @sorted
   if newcomers == 0 { return }
@@ -129,7 +129,7 @@ inline fn MarkQueue.take_packed(edit self, open: Size, limit: Size, labels: Labe
 }
 
 fn MarkQueue.close_block(edit self, open: Size) {
-  empty(edit @blocks[open].packed, max_kept: 1024)
+  empty(edit @blocks[open].packed, max_kept: block_size / 4)
   (@taken, @sorted) = (0, 0)
   if open == @blocks.size - 1 { @first_block += @blocks.size }
   if @blocks.get(open + 3) is some(ahead) { ahead.packed.prefetch(0) }

@@ -3,12 +3,12 @@ import ./labels { Label }
 type Step = push(u16, u16, u8) | take_before(u16)
 
 // The sizes and labels on either side of what can be packed, and a few ordinary ones.
-const sizes = [1, 2, 7, 60, 1023, 1024, 5000]
-const label_numbers = [0, 1, 2, 1023, 1024]
+const sizes = [1, 2, 7, 60, 511, 512, 5000]
+const label_numbers = [0, 1, 2, 511, 512]
 
 fn many_labels() -> Labels {
   var labels = Labels.new()
-  for index in 0..=1024 { _ = labels.add("", index % 2) }
+  for index in 0..=512 { _ = labels.add("", index % 2) }
   labels
 }
 
@@ -39,7 +39,7 @@ fn plain_ranges(marks: [Mark], labels: Labels) -> List<Mark> {
 }
 
 test "marks leave merged and in order, as from a list that's sorted" (steps: List<Step>) {
-  capacity = each(16, block_size, 9000)
+  capacity = each(16, block_size, 40_000)
   labels = many_labels()
   var queue = MarkQueue.new(capacity), cleared = 0, pushed = List<Mark>(), taken = List<Mark>()
   for step in steps {

@@ -3,10 +3,10 @@
 
 import ./labels { Label }
 
-pub const block_size = 4096
+pub const block_size = 16_384
 
-const size_limit = 1024
-const label_limit = 1024
+const size_limit = 512
+const label_limit = 512
 
 pub data Mark { start: Size, end: Size, label: Label }
 

@@ -135,7 +135,7 @@ fn run(seed: Int, capacity: Int, label_count: Int, spacing: Int) {
   var stream = Stream { buffer, capacity, checkers }
   for _ in 0..label_count { stream.add_label(rng.below(4)) }
 
-  while stream.cells.size < 3 * capacity + 9000 {
+  while stream.cells.size < 3 * capacity + 35_000 {
     amount = rng.below([10, 200, capacity + 2][rng.below(3)])
     match rng.below(40) {
       0..=9 => stream.write(amount)
@@ -158,7 +158,12 @@ fn run(seed: Int, capacity: Int, label_count: Int, spacing: Int) {
 }
 
 test "each piece is the plain version's, in rings on either side of a power of two" {
-  run(seed: 1, each(100, 4095, 4096, 4097, 8192, 40_000), label_count: 12, spacing: each(150, 2000))
+  run(
+    seed: 1,
+    each(100, 4096, 16_383, 16_384, 16_385, 40_000),
+    label_count: 12,
+    spacing: each(150, 2000),
+  )
 }
 
 test "each piece is the plain version's, with thousands of labels" {
@@ -166,5 +171,5 @@ test "each piece is the plain version's, with thousands of labels" {
 }
 
 test "each piece is the plain version's, on generated streams" (seed: u32, size: u16) {
-  run(seed, 50 + size % 10_000, label_count: 1 + seed % 1500, spacing: 20 + seed % 400)
+  run(seed, 50 + size % 20_000, label_count: 1 + seed % 1500, spacing: 20 + seed % 400)
 }
