@@ -52,6 +52,7 @@ fn main() {
       is_awaited = size == 0 or (is_full and cursor == buffer.released())
       if is_awaited or buffer.written() - cursor >= reviewer.lag {
         reviewer.catch_up(edit buffer, labels)
+        if size == 0 { buffer.advance(reviewer.checker, written) }
       }
     }
 
