@@ -85,6 +85,7 @@ fn MarkQueue.settle_open_block(edit self, limit: Size, labels: Labels) {
   (open, base) = (@index_of(@settled), block_start(@settled))
   end = min(limit, base + block_size)
   @sort_newcomers(open, base)
+  if not @blocks[open].unpacked.is_empty() { @take_unpacked(open, end, labels) }
 
   while @strays.peek() is some(stray) and stray.start < end {
     @take_packed(open, stray.start, labels)
@@ -97,12 +98,9 @@ fn MarkQueue.settle_open_block(edit self, limit: Size, labels: Labels) {
   if end == base + block_size { @close_block(open) }
 }
 
-// Puts the marks that have come to the open block since it was last settled in order.
+// Puts the packed marks that have come to the open block since it was last settled in order.
 fn MarkQueue.sort_newcomers(edit self, open: Size, base: Size) {
   edit block = @blocks[open]
-  for mark in block.unpacked { @strays.push(mark, is_earlier) }
-  empty(edit block.unpacked, max_kept: block_size / 24)
-
   newcomers = block.packed.size - @sorted
   if newcomers == 0 { return }
   if @sorted - @taken <= newcomers * marks_per_newcomer {
@@ -111,6 +109,21 @@ fn MarkQueue.sort_newcomers(edit self, open: Size, base: Size) {
   } else {
     for packed in block.packed[@sorted..] { @strays.push(unpack(packed, base), is_earlier) }
     block.packed.truncate(@sorted)
+  }
+}
+
+// Makes strays of the open block's unpacked marks. But if all of them are about to leave, sorting
+// is faster than the heap, and they go straight to the ranges, with the packed marks between them.
+fn MarkQueue.take_unpacked(edit self, open: Size, limit: Size, labels: Labels) {
+  var marks = @blocks[open].unpacked.take()
+  if limit == block_start(@settled) + block_size and @strays.is_empty() {
+    marks.sort_by_int(mark => mark.start)
+    for mark in marks {
+      @take_packed(open, mark.start, labels)
+      @ranges.add(mark, labels)
+    }
+  } else {
+    for mark in marks { @strays.push(mark, is_earlier) }
   }
 }
 
@@ -129,15 +142,13 @@ inline fn MarkQueue.take_packed(edit self, open: Size, limit: Size, labels: Labe
 }
 
 fn MarkQueue.close_block(edit self, open: Size) {
-  empty(edit @blocks[open].packed, max_kept: block_size / 4)
+  // A block keeps its memory for the next lap, unless a burst of marks has made that large.
+  edit packed = @blocks[open].packed
+  if packed.size <= block_size / 4 { packed.clear() } else { packed = [] }
+
   (@taken, @sorted) = (0, 0)
   if open == @blocks.size - 1 { @first_block += @blocks.size }
   if @blocks.get(open + 3) is some(ahead) { ahead.packed.prefetch(0) }
-}
-
-// A block keeps its memory for the next lap, unless a burst of marks has made that large.
-inline fn empty<T>(edit list: List<T>, max_kept: Int) {
-  if list.size <= max_kept { list.clear() } else { list = [] }
 }
 
 fn MarkQueue.index_of(self, offset: Size) -> Int {
