@@ -243,6 +243,8 @@ pub fn Buffer.release<E>(edit self, emit: fn(Piece) fails E) fails E {
   cleared = @cleared()
   @slowest = @cursors.find_where(cursor => cursor.offset == cleared) else 0
   while @released() < cleared {
+    invariant @only_frees(old self)
+
     @marks.settle(cleared, @labels)
     if @has_batch(cleared) { @release_batch(cleared, emit) } else { @release_piece(cleared, emit) }
   }
@@ -264,7 +266,11 @@ pub fn Buffer.cursor(self, checker: Checker) -> Size { @cursors[checker.index].o
 // How much of the document every checker has cleared.
 pub fn Buffer.cleared(self) -> Size {
   claim every cursor in @cursors { result <= cursor.offset }
-  claim result == 0 or any cursor in @cursors { result == cursor.offset }
+  claim if @cursors.is_empty() {
+    result == 0
+  } else {
+    any cursor in @cursors { result == cursor.offset }
+  }
 
   var cleared = @written()
   for at, cursor in @cursors {
@@ -295,6 +301,9 @@ fn Buffer.has_batch(self, cleared: Size) -> Bool {
 
 // Does the work of many calls of `release_piece`, but frees the ring's bytes once, at the end.
 fn Buffer.release_batch<E>(edit self, cleared: Size, emit: fn(Piece) fails E) fails E {
+  proved require every cursor in @cursors { cleared <= cursor.offset }
+  claim @only_frees(old self)
+
   hint.no_inline()
   (bytes, start, ready) = (@ring.oldest(cleared), @released(), @marks.ready())
   var at = start, count: Size = 0
@@ -311,14 +320,19 @@ fn Buffer.release_batch<E>(edit self, cleared: Size, emit: fn(Piece) fails E) fa
       (at, count) = (range.end, count + 1)
     }
   } catch failure {
-    @free_batch(at, count)
+    @free_batch(at, count, cleared)
     fail failure
   }
 
-  @free_batch(at, count)
+  @free_batch(at, count, cleared)
 }
 
-fn Buffer.free_batch(edit self, end: Size, count: Size) {
+// Frees the bytes before `end`, among which are the first `count` ranges that are ready.
+fn Buffer.free_batch(edit self, end: Size, count: Size, cleared: Size) {
+  require end <= cleared
+  proved require every cursor in @cursors { cleared <= cursor.offset }
+  claim @only_frees(old self)
+
   @map.add_kept(end - @map.old_span.end)
   @ring.erase_ranges_before(end, @marks.ready()[..count])
   if count > 0 { @marks.drop_ready(count) }
@@ -326,6 +340,9 @@ fn Buffer.free_batch(edit self, end: Size, count: Size) {
 
 // Releases the oldest bytes, as far as the next start or end of a range.
 fn Buffer.release_piece<E>(edit self, cleared: Size, emit: fn(Piece) fails E) fails E {
+  proved require every cursor in @cursors { cleared <= cursor.offset }
+  claim @only_frees(old self)
+
   if @marks.ready().first() is some(range) and range.start <= @released() {
     // A later mark starts at `cleared` or beyond, so it can only join a range that ends past there.
     // Until none can, the range's bytes leave the ring, but its label waits.
@@ -395,6 +412,14 @@ spec fn Buffer.is_held_up_by(self, holdup: Holdup) -> Bool {
     }
     :output => every cursor in @cursors { cursor.offset > @ring.start }
   }
+}
+
+// Whether the cursors, and the bytes that are still held, are as they were.
+spec fn Buffer.only_frees(self, before: Buffer) -> Bool {
+  identical(@cursors, before.cursors)
+    and @ring.continues(before.ring)
+    and @ring.start >= before.ring.start
+    and @ring.end == before.ring.end
 }
 
 spec fn Buffer.keeps_marks(self, before: Buffer) -> Bool {

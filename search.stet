@@ -8,8 +8,19 @@ const margin = 16
 
 // Returns the position of the first item whose key is more than `target`, or the list's size.
 pub inline fn first_above<T>(items: [T], target: Size, key: pure fn(T) -> Size) -> Size {
+  proved require every i, later in items {
+    every earlier in items[..i] { key(earlier) <= key(later) }
+  }
+
+  claim result <= items.size
+  claim every at, item in items { (key(item) > target) == (at >= result) }
+
   var low: Size = 0, high: Size = items.size
   while high - low > coarse_size {
+    invariant low <= high <= items.size
+    invariant every at in 0..low { key(items[at]) <= target }
+    invariant every at in high..items.size { key(items[at]) > target }
+
     middle = low + (high - low) / 2
     is_above = key(items[middle]) > target
     low = if is_above { low } else { middle + 1 }
