@@ -3,7 +3,6 @@
 // A mark is filed under the block of the document that it starts in, whichever checker made it.
 // When releasing reaches a block, its marks are sorted all at once, by vector instructions.
 
-import hint
 import sorted/numbers
 import ./labels { Labels }
 import ./packing { Mark, Packed, block_size, block_start, pack, unpack }
@@ -42,12 +41,7 @@ pub inline fn MarkQueue.push(edit self, mark: Mark) {
   }
 
   edit block = @blocks[@index_of(mark.start)]
-  if pack(mark) is some(packed) {
-    block.packed.push(packed)
-  } else {
-    hint.cold_path()
-    block.unpacked.push(mark)
-  }
+  if pack(mark) is some(packed) { block.packed.push(packed) } else { block.unpacked.push(mark) }
 }
 
 // The merged ranges that are next to leave, in order. More marks may yet join the last one.
@@ -81,7 +75,6 @@ pub fn MarkQueue.settle(edit self, limit: Size, labels: Labels) {
 }
 
 fn MarkQueue.settle_open_block(edit self, limit: Size, labels: Labels) {
-  hint.no_inline()
   (open, base) = (@index_of(@settled), block_start(@settled))
   end = min(limit, base + block_size)
   @sort_newcomers(open, base)

@@ -5,7 +5,6 @@
 
 pub module
 
-import hint
 import ./labels { Labels }
 import ./marks { MarkQueue }
 import ./offsets
@@ -304,7 +303,6 @@ fn Buffer.release_batch<E>(edit self, cleared: Size, emit: fn(Piece) fails E) fa
   proved require every cursor in @cursors { cleared <= cursor.offset }
   claim @only_frees(old self)
 
-  hint.no_inline()
   (bytes, start, ready) = (@ring.oldest(cleared), @released(), @marks.ready())
   var at = start, count: Size = 0
   {

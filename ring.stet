@@ -1,7 +1,6 @@
 // A fixed block of memory that holds one stretch of a longer document, addressed by the document's
 // own offsets.
 
-import hint
 import ./packing { Mark }
 
 // The ring holds the document from `start` up to `end`, beginning at the index `head`.
@@ -105,8 +104,6 @@ pub fn Ring.erase_ranges_before(edit self, offset: Size, hidden: [Mark]) {
 
 // `bytes` is the document from the offset `start` on.
 simd fn zero_ranges(edit bytes: [u8], start: Size, ranges: [Mark]) {
-  hint.no_inline()
-
   // A short range is masked out of a row of 64 bytes, with no branch on its size. Loading a row
   // that overlaps one just stored would stall, so neighbors are left to different passes.
   for pass in 0..3 {
@@ -119,7 +116,6 @@ simd fn zero_ranges(edit bytes: [u8], start: Size, ranges: [Mark]) {
           row[k] = if u8(k) < count { 0 } else { row[k] }
         }
       } else {
-        hint.cold_path()
         bytes[at..at + size].fill(0)
       }
     }
