@@ -36,7 +36,8 @@ pub fn MarkQueue.new(capacity: Size) -> MarkQueue {
 }
 
 pub inline fn MarkQueue.push(edit self, mark: Mark) {
-  tested claim if (old self).is_valid() and @settled <= mark.start < min(mark.end, @reach()) {
+  tested claim if (old self).is_valid()
+      and @settled <= mark.start < min(mark.end, @settled + @capacity()) {
     @is_valid() and @covers_all(old self, 0) and @covers(mark.start, mark.end)
   }
 
@@ -153,8 +154,8 @@ fn is_earlier(a: Mark, b: Mark) -> Bool { a.start < b.start }
 
 // The claims above are written in terms of these definitions, which are never compiled.
 
-// Where the last block ends.
-pub spec fn MarkQueue.reach(self) -> Int { block_start(@settled) + @blocks.size * block_size }
+// How far after `settled` a mark can start, wherever that is in its block.
+pub spec fn MarkQueue.capacity(self) -> Int { (@blocks.size - 1) * block_size }
 
 // Whether one waiting mark hides everything from `start` up to `end`.
 pub spec fn MarkQueue.covers(self, start: Int, end: Int) -> Bool {
@@ -168,7 +169,6 @@ pub spec fn MarkQueue.covers_all(self, before: MarkQueue, offset: Int) -> Bool {
 
 pub spec fn MarkQueue.is_valid(self) -> Bool {
   0 <= @settled / block_size - @first_block < @blocks.size
-    and @reach() + block_size <= Size.largest()
     and @taken <= @sorted <= @blocks[@index_of(@settled)].packed.size
     and @blocks[@index_of(@settled)].packed[@taken..@sorted].is_sorted()
     and is_heap(@strays.items(), is_earlier)

@@ -117,7 +117,7 @@ pub fn Buffer.new(capacity: Int, window: Int) -> Buffer fails Refusal {
   }
 
   claim if succeeds { result.written() == 0 }
-  tested claim if succeeds { result.has_valid_marks() }
+  claim if succeeds { result.has_valid_marks() }
 
   if not 1 <= window <= capacity { fail :bad_window }
   Buffer { ring: Ring.new(capacity, window), marks: MarkQueue.new(capacity) }
@@ -429,8 +429,8 @@ spec fn Buffer.keeps_marks(self, before: Buffer) -> Bool {
 // Whether the queue would take any mark that a checker may still make.
 spec fn Buffer.has_valid_marks(self) -> Bool {
   @marks.is_valid()
-    and @marks.settled <= @cleared()
-    and @ring.start + @ring.capacity <= @marks.reach()
+    and @ring.start <= @marks.settled <= @cleared()
+    and @ring.capacity <= @marks.capacity()
 }
 
 spec fn Buffer.is_true_view(self, view: View) -> Bool {
