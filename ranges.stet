@@ -67,7 +67,7 @@ simd fn merge(
 
   var last: Size = 0, end = slots[0].end
   for at, packed in marks {
-    invariant last <= at
+    invariant last <= at  // This is why the indexes below need no guards.
 
     mark = unpack(packed, base)
     slots[last + 1].start = mark.start

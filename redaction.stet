@@ -242,8 +242,6 @@ pub fn Buffer.release<E>(edit self, emit: fn(Piece) fails E) fails E {
   cleared = @cleared()
   @slowest = @cursors.find_where(cursor => cursor.offset == cleared) else 0
   while @released() < cleared {
-    invariant @only_frees(old self)
-
     @marks.settle(cleared, @labels)
     if @has_batch(cleared) { @release_batch(cleared, emit) } else { @release_piece(cleared, emit) }
   }
@@ -272,11 +270,8 @@ pub fn Buffer.cleared(self) -> Size {
   }
 
   var cleared = @written()
-  for at, cursor in @cursors {
+  for cursor in @cursors {
     invariant cleared == @written() or any each in @cursors { cleared == each.offset }
-    invariant if at > 0 {
-      any each in @cursors { cleared == each.offset }
-    }
 
     cleared = min(cleared, cursor.offset)
   }

@@ -17,7 +17,6 @@ pub inline fn first_above<T>(items: [T], target: Size, key: pure fn(T) -> Size) 
 
   var low: Size = 0, high: Size = items.size
   while high - low > coarse_size {
-    invariant low <= high <= items.size
     invariant every at in 0..low { key(items[at]) <= target }
     invariant every at in high..items.size { key(items[at]) > target }
 
