@@ -84,3 +84,17 @@ test "marks that come after their block was sorted still leave in order" {
   for mark in late { queue.push(mark) }
   expect first + queue.take_before(500, labels) == plain_ranges(early + late, labels)
 }
+
+test "a block that has had a burst of marks can be used again" {
+  labels = many_labels()
+  var queue = MarkQueue.new(block_size)
+  for base in 0..4 * block_size by block_size {
+    burst = List.filled_by(block_size / 3, i => {
+      start = base + i * 7919 % (block_size - 2)
+      Mark { start, end: start + 2, label: Label { index: i % 3 } }
+    })
+
+    for mark in burst { queue.push(mark) }
+    expect queue.take_before(base + block_size, labels) == plain_ranges(burst, labels)
+  }
+}
