@@ -74,24 +74,35 @@ refused fails with a `Refusal`, and changes nothing.
   may never see them.
 - **A range longer than the ring.** Mark it in parts, and advance to one byte before the end of each,
   so that the next can overlap it. The bytes are dropped as they're cleared, and one label comes out.
-- **Memory.** Besides the ring, a waiting mark takes 24 bytes. The map takes 40 for each replacement,
-  so on a long stream call `take_map()` now and then, and save or drop what it returns.
+- **Memory.** Besides the ring, a waiting mark takes 4 bytes, or 24 if it's 512 bytes or longer or
+  its label isn't among the first 512. The map takes 40 for each replacement, so on a long stream
+  call `take_map()` now and then, and save or drop what it returns.
 - **Tasks.** A buffer has one owner and never waits. tests/pace.tests shares one among tasks.
 
 ## Speed
-bench/main.stet times the buffer alone on one core, with four checkers that lag by up to three
-quarters of the ring. Build it as you would the demo. On our test machine:
+Marks are filed by the 16 KiB block that they start in, and are sorted, merged and released a batch
+at a time, so neither their order nor the number of checkers matters much. The benchmarks time the
+buffer alone on one core. Build them as you would the demo. These are from our test machine.
+
+bench/mail.stet streams 16 GiB of mail and account tables through a 4 MiB ring, past eight checkers
+whose marks become 91 million labels. It takes 2.4 s and 20 MiB, of which 14 are the map of 64 MiB
+of the export.
+
+bench/main.stet has four checkers that lag by up to three quarters of the ring:
 
 | Marks | 1 MiB ring | 64 MiB ring |
 |-|-|-|
-| One in 1,000 bytes | 10 to 16 GB/s | |
-| One in 50 bytes | 1.0 to 1.3 GB/s | 0.7 to 1.0 GB/s, in order or backward |
+| One in 1,000 bytes | 30 GB/s | |
+| One in 50 bytes | 4.3 GB/s | 2.7 GB/s, in order or backward |
+
+bench/unusual.stet has loads that miss the fast paths. The slowest habit is to release after every
+line while all the checkers keep up, which makes a mark cost about four times as much.
 
 ## What's proved
 These hold for calls that return.
-- A slice that's released has been cleared by every checker, and has no marked byte in it. A mark is
-  accepted exactly when it's a range that isn't empty, has been written, and starts at or after its
-  checker's cursor.
+- A slice that's released has been cleared by every checker.
+- A mark is accepted exactly when it's a range that isn't empty, has been written, and starts at or
+  after its checker's cursor.
 - A byte doesn't change while it's held. A view or a released slice has the bytes that `write` was
   given for its offsets, and a view is as long as the window promises.
 - `write` takes exactly as much as fits, and `fill` reports a full ring exactly when it is. A checker
@@ -101,10 +112,14 @@ These hold for calls that return.
 - A kept byte that's mapped one way and then the other leads back to itself.
 
 ## What's only tested
-That no unmarked byte is lost, hidden or repeated, which marks are merged and when their label comes
-out, that the map matches the output, and that the ring holds what `fill`'s reader put there. Those
-are compared with a plain version on generated runs (tests/model.tests), and a script streams 5 GiB
-and checks every byte of the output (test/large.stet).
+**That no marked byte is released is only tested.** It rests on the queue in marks.stet never losing
+a mark or passing one over. The claims that say so, there and on `mark` and `release`, are `tested`.
+
+So are these: that no unmarked byte is lost, hidden or repeated, which marks are merged and when
+their label comes out, that the map matches the output, that hidden bytes are zeroed, and that the
+ring holds what `fill`'s reader put there. All are compared with plain versions on generated runs
+(tests/model.tests and tests/stream.tests), and a script streams 5 GiB and checks every byte of the
+output (test/large.stet).
 
 Indexes and sums are checked at run time. A `Checker` or a `Label` belongs to the buffer that made
 it. Another buffer panics if it has none at that position, and otherwise takes it for its own.
