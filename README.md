@@ -93,7 +93,7 @@ bench/main.stet has four checkers that lag by up to three quarters of the ring:
 | Marks | 1 MiB ring | 64 MiB ring |
 |-|-|-|
 | One in 1,000 bytes | 30 GB/s | |
-| One in 50 bytes | 4.3 GB/s | 2.7 GB/s, in order or backward |
+| One in 50 bytes | 4.1 GB/s | 2.7 GB/s, in order or backward |
 
 bench/unusual.stet has loads that miss the fast paths. The slowest habit is to release after every
 line while all the checkers keep up, which makes a mark cost about four times as much.

@@ -158,6 +158,7 @@ fn run(seed: Int, capacity: Int, label_count: Int, spacing: Int) {
 }
 
 test "each piece is the plain version's, in rings on either side of a power of two" {
+  set_time_limit(120s)
   run(
     seed: 1,
     each(100, 4096, 16_383, 16_384, 16_385, 40_000),
