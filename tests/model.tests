@@ -1,10 +1,10 @@
 // Runs the package and the plain version through the same steps, and compares them after each.
 
 import random
-import redaction { Buffer, Checker, Holdup, Label, Laggard, OffsetMap, Replacement, Span }
+import redaction {
+  Buffer, Checker, Holdup, Label, Laggard, OffsetMap, Refusal, Replacement, Span, View,
+}
 import ./plain { Part, Plain, PlainLabel, PlainMark }
-
-const names: List<Text> = ["ann", "bo", "cy"]
 
 // No label has a lower-case letter, and the document has nothing else.
 const labels: List<PlainLabel> = [
@@ -14,18 +14,29 @@ const labels: List<PlainLabel> = [
   PlainLabel { text: "BB", priority: 0 },
 ]
 
-// Each number is reduced to a choice that's allowed when its step is taken.
+// Each number is reduced to a choice that's allowed when its step is taken. The steps that try a
+// call aim at the edges of what's allowed, and are often refused.
 type Step =
   | write(u8)
   | fill(u8)
   | mark(u8, u8, u8, u8)
   | advance(u8, u8)
+  | advance_others(u8, u8)
   | release
   | release_some(u8)
   | take_map
+  | end_input
+  | try_checker
+  | try_reader(BadReader)
+  | try_mark(u8, Edge, Edge)
+  | try_advance(u8, Edge)
+  | try_view(u8, Edge)
+
+type BadReader = negative | too_many | broken
+type Edge = lowest | oldest | behind | cursor | ahead | newest | end | beyond | highest
 
 type Capacity = Int where 1 <= it <= 40
-type CheckerCount = Int where 1 <= it <= 3
+type CheckerCount = Int where 1 <= it <= 70
 data Stop {}
 
 type Pair {
@@ -37,11 +48,12 @@ type Pair {
   labels: List<Label>,
   output: List<u8> = [],
   maps: List<OffsetMap> = [],
+  has_ended: Bool = false,
 }
 
 fn Pair.new(capacity: Int, window: Int, checker_count: Int) -> Pair {
   var buffer = Buffer.new(capacity, window)
-  checkers = names[..checker_count].map(name => buffer.add_checker(name))
+  checkers = List.filled_by(checker_count, index => buffer.add_checker("checker {index}"))
   handles = labels.map(label => buffer.add_label(label.text, label.priority))
   plain = Plain { labels, cursors: List.filled(checker_count, 0) }
   Pair { buffer, plain, capacity, window, checkers, labels: handles }
@@ -56,9 +68,22 @@ fn Pair.take_step(edit self, step: Step) {
       index = Int(who) % @checkers.size
       @advance(index, min(@plain.cursors[index] + distance, @plain.document.size))
     }
+    :advance_others(who, distance) => for index in 0..@checkers.size {
+      if index == Int(who) % @checkers.size { continue }
+      @advance(index, min(@plain.cursors[index] + distance, @plain.document.size))
+    }
     :release => @release()
     :release_some(count) => @release_some(Int(count) % 4)
     :take_map => @maps.push(@buffer.take_map())
+    :end_input => {
+      @buffer.end_input()
+      @has_ended = true
+    }
+    :try_checker => @try_checker()
+    :try_reader(reader) => @try_reader(reader)
+    :try_mark(who, from, to) => @try_mark(Int(who) % @checkers.size, from, to)
+    :try_advance(who, edge) => @try_advance(Int(who) % @checkers.size, edge)
+    :try_view(who, edge) => @try_view(Int(who) % @checkers.size, edge)
   }
 
   @check_state()
@@ -71,6 +96,11 @@ fn letters(start: Int, size: Int) -> List<u8> {
 fn Pair.write(edit self, size: Int) {
   written = @plain.document.size
   bytes = letters(written, size)
+  if @has_ended {
+    expect @buffer.write(bytes) fails :input_has_ended
+    return
+  }
+
   accepted = min(size, @capacity - (written - @buffer.released()))
   @plain.document.extend(bytes[..accepted])
   match @buffer.write(bytes) {
@@ -82,6 +112,11 @@ fn Pair.write(edit self, size: Int) {
 }
 
 fn Pair.fill(edit self, size: Int) {
+  if @has_ended {
+    expect @buffer.fill(_ => panic("there is no more to read")) fails Refusal.input_has_ended
+    return
+  }
+
   written = @plain.document.size
   var bytes = List<u8>()
   filled = @buffer.fill((edit space) => {
@@ -111,6 +146,87 @@ fn Pair.advance(edit self, index: Int, offset: Int) {
   @plain.cursors[index] = offset
 }
 
+fn Pair.try_checker(edit self) {
+  name = "checker {@checkers.size}"
+  if @plain.document.is_empty() {
+    @checkers.push(@buffer.add_checker(name))
+    @plain.cursors.push(0)
+  } else {
+    expect @buffer.add_checker(name) fails :input_has_begun
+  }
+}
+
+fn Pair.try_reader(edit self, reader: BadReader) {
+  if @has_ended or @buffer.holdup() is not none {
+    @fill(0)  // No reader is called.
+  } else if reader is :broken {
+    expect @buffer.fill((edit space) => misread(reader, edit space)) fails Stop {}
+  } else {
+    expect @buffer.fill((edit space) => misread(reader, edit space)) fails Refusal.bad_count
+  }
+}
+
+fn misread(reader: BadReader, edit space: [u8]) -> Int {
+  space.fill('?')
+  match reader {
+    :negative => -1
+    :too_many => space.size + 1
+    :broken => fail Stop {}
+  }
+}
+
+fn Pair.try_mark(edit self, index: Int, from: Edge, to: Edge) {
+  (start, end) = (@offset_of(from, index), @offset_of(to, index))
+  refusal = if start < end { @refusal(index, start, end) } else { some(Refusal.empty_range) }
+  if refusal is some(reason) {
+    expect refusal_of(() => @buffer.mark(@checkers[index], start, end, @labels[2])) == reason
+  } else {
+    @buffer.mark(@checkers[index], start, end, @labels[2])
+    @plain.marks.push(PlainMark { start, end, label: 2 })
+  }
+}
+
+fn Pair.try_advance(edit self, index: Int, edge: Edge) {
+  offset = @offset_of(edge, index)
+  if @refusal(index, offset, offset) is some(reason) {
+    expect refusal_of(() => @buffer.advance(@checkers[index], offset)) == reason
+  } else {
+    @advance(index, offset)
+  }
+}
+
+fn Pair.try_view(self, index: Int, edge: Edge) {
+  offset = @offset_of(edge, index)
+  refusal = refusal_of(() => @check_view(@buffer.view_from(@checkers[index], offset), offset))
+  expect refusal == @refusal(index, offset, offset)
+}
+
+fn Pair.offset_of(self, edge: Edge, index: Int) -> Int {
+  (cursor, written) = (@plain.cursors[index], @plain.document.size)
+  match edge {
+    :lowest => Int.min_value()
+    :oldest => @buffer.released()
+    :behind => cursor - 1
+    :cursor => cursor
+    :ahead => cursor + 1
+    :newest => written - 1
+    :end => written
+    :beyond => written + 1
+    :highest => Int.max_value()
+  }
+}
+
+// Why a checker may not touch these offsets, if it may not.
+fn Pair.refusal(self, index: Int, start: Int, end: Int) -> Refusal? {
+  if start < @plain.cursors[index] { return :already_cleared }
+  if end > @plain.document.size { :not_written } else { none }
+}
+
+fn refusal_of(call: fn() fails Refusal) -> Refusal? {
+  call() catch refusal { return refusal }
+  none
+}
+
 fn Pair.release(edit self) {
   @buffer.release(piece => {
     expect (piece.label is none) == (piece.bytes.first() is some('a'..='z'))
@@ -138,7 +254,7 @@ fn Pair.holdup(self) -> Holdup {
   cursor = @plain.cleared()
   if cursor > @buffer.released() { return :output }
   index = @plain.cursors.find(cursor) else panic("someone is the slowest")
-  :checker(Laggard { checker: @checkers[index], name: names[index], cursor })
+  :checker(Laggard { checker: @checkers[index], name: "checker {index}", cursor })
 }
 
 fn Pair.check_state(self) {
@@ -147,11 +263,16 @@ fn Pair.check_state(self) {
   is_full = written - @buffer.released() == @capacity
   expect @buffer.holdup() == if is_full { some(@holdup()) } else { none }
 
-  for index, cursor in @plain.cursors {
-    view = @buffer.view(@checkers[index])
-    expect view.start == cursor and @plain.document[cursor..].starts_with(view.bytes)
-    expect view.bytes.size >= min(@window, written - cursor)
-  }
+  expect @buffer.cleared() == @plain.cleared()
+  expect @buffer.is_done() == (@has_ended and @buffer.released() == written)
+  for index, cursor in @plain.cursors { @check_view(@buffer.view(@checkers[index]), cursor) }
+}
+
+fn Pair.check_view(self, view: View, offset: Int) {
+  rest = @plain.document[offset..]
+  expect view.start == offset and rest.starts_with(view.bytes)
+  expect view.bytes.size >= min(@window, rest.size)
+  expect view.is_last == (@has_ended and view.bytes.size == rest.size)
 }
 
 fn Pair.finish(edit self) {
@@ -190,22 +311,54 @@ test "it agrees with the plain version" (capacity: Capacity, count: CheckerCount
   pair.finish()
 }
 
+fn random_step(edit rng: random.Rng) -> Step {
+  [a, b, c, d] = List.filled_by(4, _ => u8(rng.below(256))) else panic("there are four")
+  (from, to) = (Edge.all[Int(b) % Edge.all.size], Edge.all[Int(c) % Edge.all.size])
+  match rng.below(21) {
+    0..=1 => :write(a)
+    2 => :fill(a)
+    3..=7 => :mark(a, b, c, d)
+    8..=12 => :advance(a, b % 16)
+    13 => :release
+    14 => :release_some(a)
+    15 => if a < 64 { :take_map } else { :release }
+    16 => :advance_others(a, b % 32)
+    17 => if a < 64 { :try_checker } else { :try_reader(BadReader.all[b % 3]) }
+    18 => :try_mark(a, from, to)
+    19 => :try_advance(a, to)
+    else => :try_view(a, from)
+  }
+}
+
+fn run_long(capacity: Int, checker_count: Int, seed: Int) {
+  var rng = random.new(seed)
+  var pair = Pair.new(capacity, window: 1 + rng.below(capacity), checker_count)
+  for _ in 0..270 { pair.take_step(random_step(edit rng)) }
+  pair.take_step(:end_input)
+  for _ in 0..20 { pair.take_step(random_step(edit rng)) }
+  pair.finish()
+}
+
 // Generated lists are short, so these runs are the ones that go round the ring many times.
 test "it agrees with the plain version on long runs" (capacity: Capacity, seed: u32) {
-  var rng = random.new(seed)
-  var pair = Pair.new(capacity, window: 1 + rng.below(capacity), 1 + rng.below(3))
-  for _ in 0..200 {
-    [a, b, c, d] = List.filled_by(4, _ => u8(rng.below(256))) else panic("there are four")
-    pair.take_step(match rng.below(16) {
-      0..=1 => :write(a)
-      2 => :fill(a)
-      3..=7 => :mark(a, b, c, d)
-      8..=12 => :advance(a, b % 16)
-      13 => :release
-      14 => :release_some(a)
-      else => if a < 64 { :take_map } else { :release }
-    })
+  run_long(capacity, checker_count: 1 + seed % 3, seed)
+}
+
+test "it agrees with the plain version with many checkers" {
+  run_long(capacity: 12, checker_count: each(5, 8, 9, 17, 33, 65, 256), seed: each(0..3))
+}
+
+test "any one of hundreds of checkers holds the bytes back, and is named" {
+  last = each(0, 4, 63, 64, 255, 256, 299)
+  var pair = Pair.new(capacity: 8, window: 1, checker_count: 300)
+  pair.take_step(:write(8))
+  for index in 0..300 {
+    if index != last { pair.advance(index, 8) }
   }
 
+  pair.take_step(:release)
+  expect "{try pair.buffer.holdup()}" == "waiting for checker {last} at byte 0"
+  pair.try_mark(last, :cursor, :newest)
   pair.finish()
+  expect pair.output == "[LONG LABEL]h"
 }

@@ -115,6 +115,17 @@ fn Stream.check_space(edit self) {
   }
 }
 
+// The plain version isn't told of these calls, so a later piece would show any trace of them.
+fn Stream.check_refusals(edit self, checker: Checker) {
+  (cursor, written, label) = (@buffer.cursor(checker), @cells.size, @labels[0])
+  expect @buffer.mark(checker, cursor - 1, written, label) fails :already_cleared
+  expect @buffer.mark(checker, cursor, written + 1, label) fails :not_written
+  expect @buffer.mark(checker, written, cursor, label) fails :empty_range
+  expect @buffer.advance(checker, cursor - 1) fails :already_cleared
+  expect @buffer.advance(checker, written + 1) fails :not_written
+  expect @buffer.cursor(checker) == cursor
+}
+
 // Marks up to `reach` bytes ahead, in any order, and then clears some of that.
 fn Stream.take_turn(edit self, edit rng: random.Rng, reach: Int, spacing: Int) {
   checker = @checkers[rng.below(@checkers.size)]
@@ -129,9 +140,10 @@ fn Stream.take_turn(edit self, edit rng: random.Rng, reach: Int, spacing: Int) {
   @buffer.advance(checker, cursor + min(ahead, rng.below(2 * ahead + 1)))
 }
 
-fn run(seed: Int, capacity: Int, label_count: Int, spacing: Int) {
+fn run(seed: Int, capacity: Int, label_count: Int, spacing: Int, extra_checkers: Int = 0) {
   var rng = random.new(seed), buffer = Buffer.new(capacity, window: 1 + rng.below(capacity))
-  checkers = List.filled_by(1 + rng.below(4), i => buffer.add_checker("checker {i}"))
+  checkers =
+    List.filled_by(1 + rng.below(4) + extra_checkers, i => buffer.add_checker("checker {i}"))
   var stream = Stream { buffer, capacity, checkers }
   for _ in 0..label_count { stream.add_label(rng.below(4)) }
 
@@ -139,10 +151,13 @@ fn run(seed: Int, capacity: Int, label_count: Int, spacing: Int) {
     amount = rng.below([10, 200, capacity + 2][rng.below(3)])
     match rng.below(40) {
       0..=9 => stream.write(amount)
-      10..=28 => stream.take_turn(edit rng, amount, spacing)
+      10..=28 => for _ in 0..=extra_checkers { stream.take_turn(edit rng, amount, spacing) }
       29..=33 => stream.release(Int.max_value())
       34..=36 => stream.release(amount)
-      37 => stream.check_space()
+      37 => {
+        stream.check_space()
+        stream.check_refusals(checkers[amount % checkers.size])
+      }
       38 => stream.add_label(rng.below(6))
       else => {
         expect stream.buffer.take_map().replacements == stream.replacements.take()
@@ -169,6 +184,11 @@ test "each piece is the plain version's, in rings on either side of a power of t
 
 test "each piece is the plain version's, with thousands of labels" {
   run(seed: 2, capacity: 10_000, label_count: each(2000, 70_000), spacing: 200)
+}
+
+test "each piece is the plain version's, with dozens of checkers" {
+  extra_checkers = each(8, 70)
+  run(seed: 3, capacity: 20_000, label_count: 12, spacing: 100 * extra_checkers, extra_checkers)
 }
 
 test "each piece is the plain version's, on generated streams" (seed: u32, size: u16) {
