@@ -5,6 +5,10 @@
   these stay two, each with its own label. The output then shows how many there were.
 - **Who is named when the ring is full of bytes that every checker has cleared?** No checker is at
   fault then, so the holdup is given as the output, which has yet to be taken.
+- **Should a buffer draw its own id?** Two buffers that have the same `id`, or none, and are set up
+  alike take each other's checkers and labels. Only a random id would stop that with no help from
+  the caller, but then no program that imports the package would build until it granted
+  `may use Random`. So for now the caller gives the id, and it's optional.
 
 ## Rules that must always hold
 1. No byte is released before every checker has cleared it.
@@ -16,6 +20,8 @@
 6. The map leads from each old offset to the same byte in the output, or to its label, and back.
 7. The buffer itself never stalls: whatever everyone has cleared can leave, even in the middle of a
    mark that is longer than the ring.
+8. Untouched text is never copied on its way out: a released slice is the ring's own memory.
+9. A buffer never acts on a checker or a label of a buffer that has another id.
 
 ## Other rules
 - A mark behind its checker's own cursor is refused even if those bytes are still in the ring, so

@@ -10,7 +10,7 @@ Add it to your program with `stet add DIR firm/redaction`, where DIR is this fol
 import firm/redaction { Buffer }
 
 fn main() {
-  var buffer = Buffer.new(capacity: 16, window: 8)
+  var buffer = Buffer.new(capacity: 16, window: 8, id: 1)  // Give each buffer its own id.
   names = buffer.add_checker("names")
   streets = buffer.add_checker("streets")
   name = buffer.add_label("[NAME]", priority: 1)
@@ -51,7 +51,7 @@ refused fails with a `Refusal`, and changes nothing.
 
 | Call | What it does |
 |-|-|
-| `Buffer.new(capacity, window)` | Makes the ring. See below for `window`. |
+| `Buffer.new(capacity, window, id)` | Makes the ring. See below for `window` and `id`. |
 | `add_checker(name)` | Adds a checker. All of them, and at least one, come before the input. |
 | `add_label(text, priority)` | Adds a replacement text, at any time. It may be empty. |
 | `write(bytes)` | Copies in what fits. If that isn't all, says how much it took and what holds it up. |
@@ -77,6 +77,10 @@ refused fails with a `Refusal`, and changes nothing.
 - **Memory.** Besides the ring, a waiting mark takes 4 bytes, or 24 if it's 512 bytes or longer or
   its label isn't among the first 512. The map takes 40 for each replacement, so on a long stream
   call `take_map()` now and then, and save or drop what it returns.
+- **Several buffers.** A `Checker` or a `Label` belongs to the buffer that made it, and another buffer
+  panics at it. That goes by a 32-bit stamp, made from the buffer's `id` and the checker's name, or
+  the label's text and priority. **Two buffers that are set up alike are only told apart by their
+  ids,** so give each its own, such as its document's number. The id is 0 if it's left out.
 - **Tasks.** A buffer has one owner and never waits. tests/pace.tests shares one among tasks.
 
 ## Speed
@@ -121,5 +125,4 @@ ring holds what `fill`'s reader put there. All are compared with plain versions 
 (tests/model.tests and tests/stream.tests), and a script streams 5 GiB and checks every byte of the
 output (test/large.stet).
 
-Indexes and sums are checked at run time. A `Checker` or a `Label` belongs to the buffer that made
-it. Another buffer panics if it has none at that position, and otherwise takes it for its own.
+Indexes and sums are checked at run time.

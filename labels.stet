@@ -1,38 +1,46 @@
 // The texts that stand in for hidden ranges, and the choice between two of them.
 
-// Stands for one label. Use it only with the buffer that it came from.
-pub type Label { internal index: Size }
+// Stands for one label. Use it only with the buffer that it came from, whose stamp it has.
+pub type Label { internal index: u32, internal stamp: u32 }
 
 pub Label is Equal
 
-pub type Labels { entries: List<Entry> }
+// Inside the package, a label is known by its position among those that were added.
+pub type LabelIndex = Size
+
+// Each mark reads a stamp, so those are kept apart, where many fit in the cache.
+pub type Labels { entries: List<Entry>, stamps: List<u32> }
+  claim @stamps.size == @entries.size
 
 type Entry { text: List<u8>, priority: Int }
 
-pub fn Labels.new() -> Labels { Labels { entries: [] } }
+pub fn Labels.new() -> Labels { Labels { entries: [], stamps: [] } }
 
-pub fn Labels.add(edit self, text: [u8], priority: Int) -> Label {
+pub fn Labels.add(edit self, text: [u8], priority: Int, stamp: u32) -> Label {
   @entries.push(Entry { text, priority })
-  Label { index: @entries.size - 1 }
+  @stamps.push(stamp)
+  @at(@entries.size - 1)
 }
 
-pub fn Labels.has(self, label: Label) -> Bool { label.index < @entries.size }
+pub fn Labels.has(self, label: Label) -> Bool { @stamps.get(label.index) == label.stamp }
 
-pub fn Labels.text(self, label: Label) -> [u8] { @entries[label.index].text }
+pub fn Labels.at(self, index: LabelIndex) -> Label {
+  Label { index: u32(index), stamp: @stamps[index] }
+}
+
+pub fn Labels.text(self, index: LabelIndex) -> [u8] { @entries[index].text }
 
 // Returns the label with the higher priority. A tie goes to the one that was added first, and not
 // to the one that was marked first, so that the output doesn't depend on the checkers' pace.
-pub fn Labels.winner(self, a: Label, b: Label) -> Label {
+pub fn Labels.winner(self, a: LabelIndex, b: LabelIndex) -> LabelIndex {
   claim result == a or result == b
   claim every other in [a, b] {
-    @entries[result.index].priority >= @entries[other.index].priority
-      and if @entries[result.index].priority == @entries[other.index].priority {
-        result.index <= other.index
-      }
+    @entries[result].priority >= @entries[other].priority
+      and if @entries[result].priority == @entries[other].priority { result <= other }
   }
 
-  (of_a, of_b) = (@entries[a.index].priority, @entries[b.index].priority)
+  (of_a, of_b) = (@entries[a].priority, @entries[b].priority)
 
   // `or` and `and` would be branches that can't be predicted.
-  if (of_a > of_b) | ((of_a == of_b) & (a.index < b.index)) { a } else { b }
+  if (of_a > of_b) | ((of_a == of_b) & (a < b)) { a } else { b }
 }

@@ -1,5 +1,3 @@
-import ./labels { Label }
-
 type Step = push(u16, u16, u8) | take_before(u16)
 
 // The sizes and labels on either side of what can be packed, and a few ordinary ones.
@@ -8,7 +6,7 @@ const label_numbers = [0, 1, 2, 511, 512]
 
 fn many_labels() -> Labels {
   var labels = Labels.new()
-  for index in 0..=512 { _ = labels.add("", index % 2) }
+  for index in 0..=512 { _ = labels.add("", index % 2, stamp: 0) }
   labels
 }
 
@@ -47,7 +45,7 @@ test "marks leave merged and in order, as from a list that's sorted" (steps: Lis
       :push(distance, size, label) => {
         start = cleared + Int(distance) % capacity
         index = label_numbers[label % 5]
-        mark = Mark { start, end: start + sizes[size % 7], label: Label { index } }
+        mark = Mark { start, end: start + sizes[size % 7], label: index }
         queue.push(mark)
         pushed.push(mark)
       }
@@ -66,20 +64,12 @@ test "marks leave merged and in order, as from a list that's sorted" (steps: Lis
 test "marks that come after their block was sorted still leave in order" {
   labels = many_labels()
   var queue = MarkQueue.new(block_size)
-  early = List.filled_by(40, i => Mark {
-    start: 400 - 10 * i,
-    end: 402 - 10 * i,
-    label: Label { index: 0 },
-  })
+  early = List.filled_by(40, i => Mark { start: 400 - 10 * i, end: 402 - 10 * i, label: 0 })
 
   for mark in early { queue.push(mark) }
   first = queue.take_before(15, labels)
 
-  late = List.filled_by(each(1, 2, 9), i => Mark {
-    start: 99 - 9 * i,
-    end: 101 - 9 * i,
-    label: Label { index: 1 },
-  })
+  late = List.filled_by(each(1, 2, 9), i => Mark { start: 99 - 9 * i, end: 101 - 9 * i, label: 1 })
 
   for mark in late { queue.push(mark) }
   expect first + queue.take_before(500, labels) == plain_ranges(early + late, labels)
@@ -91,7 +81,7 @@ test "a block that has had a burst of marks can be used again" {
   for base in 0..4 * block_size by block_size {
     burst = List.filled_by(block_size / 3, i => {
       start = base + i * 7919 % (block_size - 2)
-      Mark { start, end: start + 2, label: Label { index: i % 3 } }
+      Mark { start, end: start + 2, label: i % 3 }
     })
 
     for mark in burst { queue.push(mark) }

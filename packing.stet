@@ -1,14 +1,14 @@
 // Nearly every mark is short and has one of the first labels, and so fits in 32 bits, given the
 // block of the document that it starts in.
 
-import ./labels { Label }
+import ./labels { LabelIndex }
 
 pub const block_size = 16_384
 
 const size_limit = 512
 const label_limit = 512
 
-pub data Mark { start: Size, end: Size, label: Label }
+pub data Mark { start: Size, end: Size, label: LabelIndex }
 
 // From the top: the mark's start within its block, its size and its label. So sorting these as
 // numbers sorts a block's marks by their starts.
@@ -19,15 +19,15 @@ pub inline fn pack(mark: Mark) -> Packed? {
   claim if result is some(packed) { unpack(packed, block_start(mark.start)) == mark }
 
   size = mark.end - mark.start
-  if not (0 <= size < size_limit and mark.label.index < label_limit) { return none }
-  u32((mark.start % block_size * size_limit + size) * label_limit + mark.label.index)
+  if not (0 <= size < size_limit and mark.label < label_limit) { return none }
+  u32((mark.start % block_size * size_limit + size) * label_limit + mark.label)
 }
 
 // `base` is where the mark's block starts.
 pub inline fn unpack(packed: Packed, base: Size) -> Mark {
   start = base + packed / (size_limit * label_limit)
   size = packed / label_limit % size_limit
-  Mark { start, end: start + size, label: Label { index: packed % label_limit } }
+  Mark { start, end: start + size, label: packed % label_limit }
 }
 
 pub fn block_start(offset: Size) -> Size { offset - offset % block_size }

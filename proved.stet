@@ -1,6 +1,7 @@
 // This file is only here for its proofs, and the package's users can't import it.
 
 import ./redaction { Buffer, Filled, OffsetMap }
+import ./stamps { stamp_of }
 
 // A function that takes a closure is proved for the closures that it's given. These ports let the
 // two below answer anything, or fail, at any call.
@@ -30,4 +31,10 @@ pub fn release_to_any_sink(edit buffer: Buffer) {
 pub proof fn offsets_lead_back(map: OffsetMap, offset: Size) {
   claim if map.to_new(offset) is some(:kept(moved)) { map.to_old(moved) == :kept(offset) }
   claim if map.to_old(offset) is some(:kept(source)) { map.to_new(source) == :kept(offset) }
+}
+
+// Buffers that differ only in their ids never give a checker or a label the same stamp.
+pub proof fn ids_tell_buffers_apart(id: u32, other_id: u32, text: [u8], priority: Int) {
+  require id != other_id
+  claim stamp_of(id, text, priority) != stamp_of(other_id, text, priority)
 }

@@ -1,10 +1,10 @@
 // Merges marks that come in order of their starts into ranges that don't overlap, and queues those.
 
-import ./labels { Label, Labels }
+import ./labels { Labels }
 import ./packing { Mark, Packed, unpack }
 
 // No mark overlaps this one.
-const blank = Mark { start: 0, end: 0, label: Label { index: 0 } }
+const blank = Mark { start: 0, end: 0, label: 0 }
 
 // The queue is `slots[first..=last]`. Slot 0 is blank, so that there is always a last range to
 // compare a mark with, and the slots after `last` are scratch space.

@@ -10,8 +10,10 @@ import ./marks { MarkQueue }
 import ./offsets
 import ./packing { Mark }
 import ./ring { Ring }
+import ./stamps { stamp_of }
 
 pub unique type Buffer {
+  id: u32,
   ring: Ring,
   cursors: List<Cursor> = [],
   // The checker that was the slowest at the last release. It usually still is.
@@ -41,13 +43,13 @@ pub type Position = offsets.Position
 pub type Replacement = offsets.Replacement
 pub type Span = offsets.Span
 
-// Stands for one checker. Use it only with the buffer that it came from.
-pub type Checker { index: Size }
+// Stands for one checker. Use it only with the buffer that it came from, whose stamp it has.
+pub type Checker { index: Size, stamp: u32 }
 
 pub Checker is Equal
 
 // The checker has cleared every byte before `offset`.
-type Cursor { name: Text, offset: Size }
+type Cursor { name: Text, stamp: u32, offset: Size }
 
 // Bytes that a checker can read, beginning at the offset `start`.
 pub data View {
@@ -110,7 +112,11 @@ Refusal is Shown {
 
 // Makes a buffer that holds up to `capacity` bytes. A view shows at least `window` bytes if that
 // many are waiting, so make it more than any checker needs to see at once.
-pub fn Buffer.new(capacity: Int, window: Int) -> Buffer fails Refusal {
+//
+// Give each of a program's buffers an `id` of its own, such as its document's number. A buffer
+// panics at another's checker or label, but can't tell them from its own if the two have the same
+// id and were set up alike.
+pub fn Buffer.new(capacity: Int, window: Int, id: u32 = 0) -> Buffer fails Refusal {
   claim succeeds == (1 <= window <= capacity)
   claim if succeeds {
     result.ring.capacity == capacity and result.ring.window() == window
@@ -120,7 +126,7 @@ pub fn Buffer.new(capacity: Int, window: Int) -> Buffer fails Refusal {
   claim if succeeds { result.has_valid_marks() }
 
   if not 1 <= window <= capacity { fail :bad_window }
-  Buffer { ring: Ring.new(capacity, window), marks: MarkQueue.new(capacity) }
+  Buffer { id, ring: Ring.new(capacity, window), marks: MarkQueue.new(capacity) }
 }
 
 // Adds a checker, which has to clear every byte. It's too late once there is input, since some of
@@ -132,14 +138,15 @@ pub fn Buffer.add_checker(edit self, name: Str) -> Checker fails Refusal {
   }
 
   if @written() > 0 { fail :input_has_begun }
-  @cursors.push(Cursor { name, offset: 0 })
-  Checker { index: @cursors.size - 1 }
+  stamp = stamp_of(@id, name)
+  @cursors.push(Cursor { name, stamp, offset: 0 })
+  Checker { index: @cursors.size - 1, stamp }
 }
 
 // Adds a text that can replace marked bytes. Where marks overlap, the highest priority wins, and
 // then the label that was added first. A label can be added at any time.
 pub fn Buffer.add_label(edit self, text: [u8], priority: Int) -> Label {
-  @labels.add(text, priority)
+  @labels.add(text, priority, stamp_of(@id, text, priority))
 }
 
 // Copies in as many of the bytes as fit.
@@ -206,21 +213,24 @@ pub fn Buffer.view_from(self, checker: Checker, offset: Int) -> View fails Refus
 // Hides the bytes from `start` up to `end`, none of which this checker may have cleared. Marks can
 // come in any order, and can overlap.
 pub fn Buffer.mark(edit self, checker: Checker, start: Int, end: Int, label: Label) fails Refusal {
+  claim @has_checker(checker) and @labels.has(label)
   claim succeeds == (@cursor(checker) <= start < end <= @written())
   claim if fails { identical(self, old self) }
   tested claim @keeps_marks(old self)
   tested claim if succeeds and (old self).has_valid_marks() { @marks.covers(start, end) }
 
+  @check_checker(checker)
   if not @labels.has(label) { panic("the label is from another buffer") }
 
   // Accepting this would leave text showing whenever a caller passed a size in place of an end.
   if end <= start { fail :empty_range }
   @check_uncleared(checker, start, end)
-  @marks.push(Mark { start, end, label })
+  @marks.push(Mark { start, end, label: label.index })
 }
 
 // Moves the checker's cursor forward, which clears every byte before `offset` for good.
 pub fn Buffer.advance(edit self, checker: Checker, offset: Int) fails Refusal {
+  claim (old self).has_checker(checker)
   claim succeeds == ((old self).cursor(checker) <= offset <= @written())
   claim if succeeds { @cursor(checker) == offset } else { identical(self, old self) }
   claim @cursors.size == old @cursors.size
@@ -258,7 +268,10 @@ pub fn Buffer.take_map(edit self) -> OffsetMap {
 pub fn Buffer.written(self) -> Size { @ring.end }
 
 // How much of the document this checker has cleared.
-pub fn Buffer.cursor(self, checker: Checker) -> Size { @cursors[checker.index].offset }
+pub fn Buffer.cursor(self, checker: Checker) -> Size {
+  @check_checker(checker)
+  @cursors[checker.index].offset
+}
 
 // How much of the document every checker has cleared.
 pub fn Buffer.cleared(self) -> Size {
@@ -307,9 +320,9 @@ fn Buffer.release_batch<E>(edit self, cleared: Size, emit: fn(Piece) fails E) fa
         at = range.start
       }
 
-      text = @labels.text(range.label)
-      emit(Piece { bytes: text, label: range.label })
-      @map.add_replaced(Span { start: range.start, end: range.end }, text.size, range.label)
+      (label, text) = (@labels.at(range.label), @labels.text(range.label))
+      emit(Piece { bytes: text, label })
+      @map.add_replaced(Span { start: range.start, end: range.end }, text.size, label)
       (at, count) = (range.end, count + 1)
     }
   } catch failure {
@@ -340,9 +353,9 @@ fn Buffer.release_piece<E>(edit self, cleared: Size, emit: fn(Piece) fails E) fa
     // A later mark starts at `cleared` or beyond, so it can only join a range that ends past there.
     // Until none can, the range's bytes leave the ring, but its label waits.
     if range.end <= cleared {
-      text = @labels.text(range.label)
-      emit(Piece { bytes: text, label: range.label })
-      @map.add_replaced(Span { start: range.start, end: range.end }, text.size, range.label)
+      (label, text) = (@labels.at(range.label), @labels.text(range.label))
+      emit(Piece { bytes: text, label })
+      @map.add_replaced(Span { start: range.start, end: range.end }, text.size, label)
       @marks.drop_ready(1)
     }
 
@@ -375,6 +388,14 @@ fn Buffer.check_input(self) fails Refusal {
   if @has_input_ended { fail :input_has_ended }
 }
 
+fn Buffer.has_checker(self, checker: Checker) -> Bool {
+  @cursors.get(checker.index)?.stamp == checker.stamp
+}
+
+fn Buffer.check_checker(self, checker: Checker) {
+  if not @has_checker(checker) { panic("the checker is from another buffer") }
+}
+
 // A checker may only touch what has been written and lies ahead of its own cursor. Anything behind
 // that might have been released, depending on the others' pace.
 fn Buffer.check_uncleared(self, checker: Checker, start: Int, end: Int) fails Refusal {
@@ -389,7 +410,8 @@ fn Buffer.view_at(self, offset: Size) -> View {
 
 fn Buffer.oldest_holdup(self) -> Holdup {
   index = @cursors.find_where(cursor => cursor.offset == @released()) else return :output
-  :checker(Laggard { checker: Checker { index }, name: @cursors[index].name, cursor: @released() })
+  checker = Checker { index, stamp: @cursors[index].stamp }
+  :checker(Laggard { checker, name: @cursors[index].name, cursor: @released() })
 }
 
 // The claims above are written in terms of these definitions, which are never compiled.

@@ -1,5 +1,3 @@
-import ./labels { Label }
-
 test "a full ring takes no more, and keeps what it has" {
   var ring = Ring.new(4, 1)
   expect ring.write("abcdef") == 4 and ring.write("g") == 0
@@ -20,10 +18,9 @@ test "only the hidden bytes are zeroed, whatever their size and however near the
   var ring = Ring.new(end + 1, 1)
   _ = ring.write("x".repeat(end + 1))
 
-  label = Label { index: 0 }
   ring.erase_ranges_before(end, [
-    Mark { start: 1, end: 3, label },
-    Mark { start: 4, end: 4 + size, label },
+    Mark { start: 1, end: 3, label: 0 },
+    Mark { start: 4, end: 4 + size, label: 0 },
   ])
   expect ring.space() == "x\0\0x{"\0".repeat(size)}{"x".repeat(tail)}" and ring.view(end) == "x"
 }

@@ -1,0 +1,68 @@
+// A buffer panics at a checker or a label that another buffer made.
+
+import redaction { Buffer, Checker, Label }
+import sim
+import tasks
+
+data Setup {
+  id: u32 = 0,
+  name: Text = "names",
+  text: Text = "[NAME]",
+  priority: Int = 1,
+  count: Int = 1,
+}
+
+type Call = cursor | view | view_from | advance | mark | empty_mark
+
+// Returns a buffer that has some input, and its last checker and label.
+fn set_up(setup: Setup) -> (Buffer, Checker, Label) {
+  var buffer = Buffer.new(8, window: 1, id: setup.id)
+  checkers = List.filled_by(setup.count, _ => buffer.add_checker(setup.name))
+  labels = List.filled_by(setup.count, _ => buffer.add_label(setup.text, setup.priority))
+  _ = buffer.write("Ann")
+  (buffer, checkers[setup.count - 1], labels[setup.count - 1])
+}
+
+// Makes a call on a buffer that has the default setup, and returns whether that panicked.
+fn does_panic(call: Call, checker: Checker, label: Label) -> Bool {
+  tasks.isolated(() => {
+    var buffer = set_up(Setup {}).0
+    match call {
+      :cursor => { _ = buffer.cursor(checker) }
+      :view => { _ = buffer.view(checker) }
+      :view_from => { _ = buffer.view_from(checker, 1) }
+      :advance => buffer.advance(checker, 3)
+      :mark => buffer.mark(checker, 0, 3, label)
+      :empty_mark => buffer.mark(checker, 0, 0, label) catch :empty_range {}
+    }
+  }) catch tasks.StopReport(_) {
+    return true
+  }
+
+  false
+}
+
+test "a buffer takes its own checker and label" {
+  (_, checker, label) = set_up(Setup {})
+  expect not does_panic(each(Call.all), checker, label)
+}
+
+test "another buffer's checker can't read, mark or clear anything" {
+  sim.allow_panics(1)
+  (_, _, label) = set_up(Setup {})
+  (_, checker, _) = set_up(each(Setup { id: 1 }, Setup { name: "streets" }, Setup { count: 2 }))
+  expect does_panic(each(Call.all), checker, label)
+}
+
+test "another buffer's label can't be used in a mark" {
+  sim.allow_panics(1)
+  (_, checker, _) = set_up(Setup {})
+  other = each(
+    Setup { id: 1 },
+    Setup { id: 1, priority: 0 },
+    Setup { text: "[X]" },
+    Setup { priority: 2 },
+    Setup { count: 2 },
+  )
+  expect does_panic(each(Call.mark, :empty_mark), checker, set_up(other).2)
+}
