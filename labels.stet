@@ -34,6 +34,7 @@ pub fn Labels.text(self, index: LabelIndex) -> [u8] { @entries[index].text }
 // to the one that was marked first, so that the output doesn't depend on the checkers' pace.
 pub fn Labels.winner(self, a: LabelIndex, b: LabelIndex) -> LabelIndex {
   claim result == a or result == b
+  claim @outranks(result, a) and @outranks(result, b)
   claim every other in [a, b] {
     @entries[result].priority >= @entries[other].priority
       and if @entries[result].priority == @entries[other].priority { result <= other }
@@ -43,4 +44,19 @@ pub fn Labels.winner(self, a: LabelIndex, b: LabelIndex) -> LabelIndex {
 
   // `or` and `and` would be branches that can't be predicted.
   if (of_a > of_b) | ((of_a == of_b) & (a < b)) { a } else { b }
+}
+
+// The claims on ranges are written in terms of these definitions, which are never compiled.
+
+// Whether `a` is `b`, has a higher priority, or ties and was added first.
+pub spec fn Labels.outranks(self, a: LabelIndex, b: LabelIndex) -> Bool {
+  if a == b { return true }
+  if max(a, b) >= @entries.size { return false }
+  (of_a, of_b) = (@entries[a].priority, @entries[b].priority)
+  of_a > of_b or (of_a == of_b and a < b)
+}
+
+// Whether each label that there was is as it was.
+pub spec fn Labels.extends(self, before: Labels) -> Bool {
+  before.entries.is_prefix_of(@entries) and before.stamps.is_prefix_of(@stamps)
 }

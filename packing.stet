@@ -17,6 +17,7 @@ pub type Packed = u32
 // Returns none if the mark doesn't fit.
 pub inline fn pack(mark: Mark) -> Packed? {
   claim if result is some(packed) { unpack(packed, block_start(mark.start)) == mark }
+  claim if result is some(packed) { mark_of(packed, block_start(mark.start)) == mark }
 
   size = mark.end - mark.start
   if not (0 <= size < size_limit and mark.label < label_limit) { return none }
@@ -25,9 +26,28 @@ pub inline fn pack(mark: Mark) -> Packed? {
 
 // `base` is where the mark's block starts.
 pub inline fn unpack(packed: Packed, base: Size) -> Mark {
+  claim result == mark_of(packed, base)
+
   start = base + packed / (size_limit * label_limit)
   size = packed / label_limit % size_limit
   Mark { start, end: start + size, label: packed % label_limit }
 }
 
 pub fn block_start(offset: Size) -> Size { offset - offset % block_size }
+
+// What `unpack` returns, for claims. Unlike that, it has a value even past the largest offset.
+pub spec fn mark_of(packed: Packed, base: Int) -> Mark {
+  opaque
+
+  start = max(base, 0) + packed / (size_limit * label_limit)
+  end = start + packed / label_limit % size_limit
+  Mark {
+    start: min(start, Size.largest()),
+    end: min(end, Size.largest()),
+    label: packed % label_limit,
+  }
+}
+
+pub spec fn marks_of(packed: [Packed], base: Int) -> [Mark] {
+  packed.map(each => mark_of(each, base))
+}
