@@ -1,3 +1,5 @@
+import ./packing { block_size }
+
 type Step = push(u16, u16, u8) | take_before(u16)
 
 // The sizes and labels on either side of what can be packed, and a few ordinary ones.

@@ -446,7 +446,7 @@ spec fn Buffer.keeps_marks(self, before: Buffer) -> Bool {
 // Whether the queue would take any mark that a checker may still make.
 spec fn Buffer.has_valid_marks(self) -> Bool {
   @marks.is_valid()
-    and @ring.start <= @marks.settled <= @cleared()
+    and @ring.start <= @marks.settled() <= @cleared()
     and @ring.capacity <= @marks.capacity()
 }
 
