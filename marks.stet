@@ -1,6 +1,7 @@
 // The marks that are waiting to be released, which come in any order and leave as merged ranges.
 
 import ./labels { Labels }
+import ./merging { is_unmarked }
 import ./packing { Mark }
 import ./ranges { Ranges }
 import ./waiting { Waiting }
@@ -8,22 +9,49 @@ import ./waiting { Waiting }
 // `settle` stops at about this many ranges, so that they stay in the processor's first cache.
 const batch_size = 128
 
-pub type MarkQueue { waiting: Waiting, ranges: Ranges = Ranges.new() }
+pub type MarkQueue {
+  waiting: Waiting,
+  ranges: Ranges = Ranges.new(),
+  // For proofs: every mark that was ever pushed.
+  pub readonly pushed: ProofOnly<List<Mark>> = proof_only([]),
+}
+  // No mark is lost or made up, and one that's still waiting comes after all that were merged.
+  claim every mark: Mark {
+    @pushed.has(mark) == (@waiting.has(mark) or @ranges.added.has(mark))
+  }
+  claim every mark in @pushed { mark.start < mark.end }
+  claim @ranges.floor <= @waiting.settled
+  claim every method { @capacity() == (old self).capacity() }
+  claim every method except [push] { @pushed == old @pushed }
 
 // Makes a queue that takes marks that start in the `capacity` bytes from `settled` on.
-pub fn MarkQueue.new(capacity: Size) -> MarkQueue { MarkQueue { waiting: Waiting.new(capacity) } }
+pub fn MarkQueue.new(capacity: Size) -> MarkQueue {
+  claim result.capacity() >= capacity and result.settled() == 0 and result.pushed.is_empty()
 
-pub inline fn MarkQueue.push(edit self, mark: Mark) {
-  tested claim if (old self).is_valid()
-      and @settled() <= mark.start < min(mark.end, @settled() + @capacity()) {
-    @is_valid() and @covers_all(old self, 0) and @covers(mark.start, mark.end)
-  }
-
-  @waiting.push(mark)
+  MarkQueue { waiting: Waiting.new(capacity) }
 }
 
+pub inline fn MarkQueue.push(edit self, mark: Mark) {
+  proved require @settled() <= mark.start < min(mark.end, @settled() + @capacity())
+  claim @pushed == old @pushed + [mark] and @settled() == (old self).settled()
+
+  @waiting.push(mark)
+  @pushed = proof_only(@pushed + [mark])
+}
+
+// Every mark that starts before this offset has been merged.
+pub fn MarkQueue.settled(self) -> Size { @waiting.settled }
+
 // The merged ranges that are next to leave, in order. More marks may yet join the last one.
-pub fn MarkQueue.ready(self) -> [Mark] { @ranges.all() }
+pub fn MarkQueue.ready(self) -> [Mark] {
+  claim every range in result {
+    @dropped() <= range.start < range.end and range.start <= @settled()
+  }
+
+  claim every at in 1..result.size { result[at - 1].end <= result[at].start }
+
+  @ranges.all()
+}
 
 // Returns where the first range that's ready starts, or `limit` if that's sooner.
 pub fn MarkQueue.next_start(self, limit: Size) -> Size {
@@ -34,7 +62,8 @@ pub fn MarkQueue.next_start(self, limit: Size) -> Size {
 
 pub fn MarkQueue.drop_ready(edit self, count: Size) {
   require 1 <= count <= @ready().size
-  tested claim if (old self).is_valid() { @covers_all(old self, (old self).ready()[count - 1].end) }
+  proved require @ready()[count - 1].end <= @settled()
+  claim @dropped() == (old self).ready()[count - 1].end and @ready() == (old self).ready()[count..]
 
   @ranges.drop_first(count)
 }
@@ -42,40 +71,38 @@ pub fn MarkQueue.drop_ready(edit self, count: Size) {
 // Merges marks that start before `limit`, at least until no more of those can join the first range
 // that's ready. From now on, no mark may be pushed that starts before `limit`.
 pub fn MarkQueue.settle(edit self, limit: Size, labels: Labels) {
-  tested claim if (old self).is_valid() { @is_valid() and @covers_all(old self, 0) }
-  tested claim if (old self).is_valid() {
-    every mark in @marks() { mark.start >= @next_start(limit) }
-  }
+  proved require @is_ranked_by(labels)
+  claim @is_ranked_by(labels) and @dropped() == (old self).dropped()
+  claim (old self).settled() <= @settled() <= max(limit, (old self).settled())
+  claim @settled() >= limit or @ready().size >= 2
 
   if @ready().size >= 2 or @settled() >= limit { return }
   @ranges.compact()
   while @settled() < limit and @ready().size < batch_size {
+    invariant @is_ranked_by(labels)
+      and @dropped() == (old self).dropped()
+      and @capacity() == (old self).capacity()
+    invariant (old self).settled() <= @settled() <= limit
+
     @waiting.settle_open_block(limit, edit @ranges, labels)
   }
 }
 
-// Every mark that starts before this offset has been merged.
-pub fn MarkQueue.settled(self) -> Size { @waiting.settled }
-
 // The claims above are written in terms of these definitions, which are never compiled.
 
-// How far after `settled` a mark can start, wherever that is in its block.
+// How far after `settled` a mark can start.
 pub spec fn MarkQueue.capacity(self) -> Int { @waiting.capacity() }
 
-// Whether one waiting mark hides everything from `start` up to `end`.
-pub spec fn MarkQueue.covers(self, start: Int, end: Int) -> Bool {
-  any mark in @marks() { mark.start <= start and end <= mark.end }
-}
+// Where the last range that was dropped ends.
+pub spec fn MarkQueue.dropped(self) -> Int { @ranges.dropped }
 
-// Whether each mark that was waiting before, and ends after `offset`, is still covered.
-pub spec fn MarkQueue.covers_all(self, before: MarkQueue, offset: Int) -> Bool {
-  every mark in before.marks() { mark.end <= offset or @covers(mark.start, mark.end) }
-}
+// Whether the ranges' labels were chosen by these labels' priorities.
+pub spec fn MarkQueue.is_ranked_by(self, labels: Labels) -> Bool { labels.extends(@ranges.labels) }
 
-pub spec fn MarkQueue.is_valid(self) -> Bool {
-  @waiting.is_valid()
-    and @ready().all(range => range.start < min(range.end, @settled()))
-    and every at in 1..@ready().size { @ready()[at - 1].end <= @ready()[at].start }
+// No byte is marked between the range at `next` and the one before it.
+pub proof fn MarkQueue.gap_is_unmarked(self, next: Int, start: Int, end: Int) {
+  require 0 <= next <= @ready().size
+  require start >= if next == 0 { @dropped() } else { @ready()[next - 1].end }
+  require end <= if next < @ready().size { @ready()[next].start } else { @settled() }
+  claim is_unmarked(start, end, @pushed)
 }
-
-spec fn MarkQueue.marks(self) -> [Mark] { @ready() + @waiting.marks() }

@@ -4,6 +4,11 @@
 import ./labels { Labels }
 import ./packing { Mark }
 
+// Whether no mark has any of the bytes from `start` up to `end`.
+pub spec fn is_unmarked(start: Int, end: Int, marks: [Mark]) -> Bool {
+  every mark in marks { mark.end <= start or end <= mark.start }
+}
+
 // Whether the range hides all of the mark, behind a label that's at least as high.
 pub spec fn covers(range: Mark, mark: Mark, labels: Labels) -> Bool {
   is_inside(mark, range) and labels.outranks(range.label, mark.label)

@@ -51,3 +51,7 @@ pub spec fn mark_of(packed: Packed, base: Int) -> Mark {
 pub spec fn marks_of(packed: [Packed], base: Int) -> [Mark] {
   packed.map(each => mark_of(each, base))
 }
+
+pub proof fn packing_keeps_order(a: Packed, b: Packed, base: Int) {
+  claim if a <= b { mark_of(a, base).start <= mark_of(b, base).start }
+}

@@ -7,6 +7,7 @@ pub module
 
 import ./labels { Labels }
 import ./marks { MarkQueue }
+import ./merging { is_unmarked }
 import ./offsets
 import ./packing { Mark }
 import ./ring { Ring }
@@ -27,7 +28,12 @@ pub unique type Buffer {
   // Nothing leaves the ring until every checker has cleared it, and there's always one to wait for.
   claim every cursor in @cursors { @ring.start <= cursor.offset <= @ring.end }
   claim @ring.end == 0 or @cursors.size > 0
-  // A marked byte stays marked for as long as it's held. `mark` and `release` claim that too.
+  // The queue would take any mark that a checker may still make.
+  claim every cursor in @cursors { @marks.settled() <= cursor.offset }
+  claim @marks.dropped() <= @ring.start <= @marks.settled() <= @ring.end
+  claim @ring.capacity <= @marks.capacity() and @marks.is_ranked_by(@labels)
+  // Only `mark` adds a mark, and none is ever forgotten.
+  claim every pub method except [mark] { @marks.pushed == old @marks.pushed }
   claim every pub method except [mark, release] { identical(@marks, old @marks) }
   // Only `release` frees a byte, and nothing changes one that's being held.
   claim every pub method {
@@ -123,7 +129,6 @@ pub fn Buffer.new(capacity: Int, window: Int, id: u32 = 0) -> Buffer fails Refus
   }
 
   claim if succeeds { result.written() == 0 }
-  claim if succeeds { result.has_valid_marks() }
 
   if not 1 <= window <= capacity { fail :bad_window }
   Buffer { id, ring: Ring.new(capacity, window), marks: MarkQueue.new(capacity) }
@@ -216,8 +221,9 @@ pub fn Buffer.mark(edit self, checker: Checker, start: Int, end: Int, label: Lab
   claim @has_checker(checker) and @labels.has(label)
   claim succeeds == (@cursor(checker) <= start < end <= @written())
   claim if fails { identical(self, old self) }
-  tested claim @keeps_marks(old self)
-  tested claim if succeeds and (old self).has_valid_marks() { @marks.covers(start, end) }
+  claim if succeeds {
+    @marks.pushed == old @marks.pushed + [Mark { start, end, label: label.index }]
+  }
 
   @check_checker(checker)
   if not @labels.has(label) { panic("the label is from another buffer") }
@@ -246,12 +252,13 @@ pub fn Buffer.advance(edit self, checker: Checker, offset: Int) fails Refusal {
 // piece that it was given stays in the buffer, and the next call begins with it.
 pub fn Buffer.release<E>(edit self, emit: fn(Piece) fails E) fails E {
   claim if succeeds { @released() == @cleared() }
-  tested claim @keeps_marks(old self)
 
   if @cursors.get(@slowest) is some(cursor) and cursor.offset == @released() { return }
   cleared = @cleared()
   @slowest = @cursors.find_where(cursor => cursor.offset == cleared) else 0
   while @released() < cleared {
+    invariant @only_frees(old self)
+
     @marks.settle(cleared, @labels)
     if @has_batch(cleared) { @release_batch(cleared, emit) } else { @release_piece(cleared, emit) }
   }
@@ -309,21 +316,25 @@ fn Buffer.has_batch(self, cleared: Size) -> Bool {
 // Does the work of many calls of `release_piece`, but frees the ring's bytes once, at the end.
 fn Buffer.release_batch<E>(edit self, cleared: Size, emit: fn(Piece) fails E) fails E {
   proved require every cursor in @cursors { cleared <= cursor.offset }
+  proved require @has_batch(cleared)
   claim @only_frees(old self)
 
   (bytes, start, ready) = (@ring.oldest(cleared), @released(), @marks.ready())
   var at = start, count: Size = 0
   {
-    for range in ready[..ready.size - 1] {
+    for done, range in ready[..ready.size - 1] {
+      invariant count == done and at == if count == 0 { start } else { ready[count - 1].end }
+
       if range.start > at {
-        emit_kept(@ring, @cursors, at, bytes[at - start..range.start - start], emit)
+        proof @marks.gap_is_unmarked(count, at, range.start)
+        emit_kept(@ring, @cursors, @marks, at, bytes[at - start..range.start - start], emit)
         at = range.start
       }
 
       (label, text) = (@labels.at(range.label), @labels.text(range.label))
       emit(Piece { bytes: text, label })
       @map.add_replaced(Span { start: range.start, end: range.end }, text.size, label)
-      (at, count) = (range.end, count + 1)
+      (at, count) = (range.end, done + 1)
     }
   } catch failure {
     @free_batch(at, count, cleared)
@@ -336,6 +347,8 @@ fn Buffer.release_batch<E>(edit self, cleared: Size, emit: fn(Piece) fails E) fa
 // Frees the bytes before `end`, among which are the first `count` ranges that are ready.
 fn Buffer.free_batch(edit self, end: Size, count: Size, cleared: Size) {
   require end <= cleared
+  proved require end <= @marks.settled() and count <= @marks.ready().size
+  proved require count == 0 or @marks.ready()[count - 1].end <= end
   proved require every cursor in @cursors { cleared <= cursor.offset }
   claim @only_frees(old self)
 
@@ -347,6 +360,7 @@ fn Buffer.free_batch(edit self, end: Size, count: Size, cleared: Size) {
 // Releases the oldest bytes, as far as the next start or end of a range.
 fn Buffer.release_piece<E>(edit self, cleared: Size, emit: fn(Piece) fails E) fails E {
   proved require every cursor in @cursors { cleared <= cursor.offset }
+  proved require @marks.settled() >= cleared or @marks.ready().size >= 2
   claim @only_frees(old self)
 
   if @marks.ready().first() is some(range) and range.start <= @released() {
@@ -362,7 +376,8 @@ fn Buffer.release_piece<E>(edit self, cleared: Size, emit: fn(Piece) fails E) fa
     @ring.erase_before(min(range.end, cleared))
   } else {
     bytes = @ring.oldest(@marks.next_start(cleared))
-    emit_kept(@ring, @cursors, @released(), bytes, emit)
+    proof @marks.gap_is_unmarked(0, @released(), @released() + bytes.size)
+    emit_kept(@ring, @cursors, @marks, @released(), bytes, emit)
     @map.add_kept(bytes.size)
     @ring.drop_before(@released() + bytes.size)
   }
@@ -372,12 +387,14 @@ fn Buffer.release_piece<E>(edit self, cleared: Size, emit: fn(Piece) fails E) fa
 inline fn emit_kept<E>(
   ring: Ring,
   cursors: [Cursor],
+  marks: MarkQueue,
   start: Size,
   bytes: [u8],
   emit: fn(Piece) fails E,
 ) fails E {
   proved require ring.shows(start, bytes)
   proved require every cursor in cursors { start + bytes.size <= cursor.offset }
+  proved require is_unmarked(start, start + bytes.size, marks.pushed)
 
   emit(Piece { bytes, label: none })
 }
@@ -429,25 +446,13 @@ spec fn Buffer.is_held_up_by(self, holdup: Holdup) -> Bool {
   }
 }
 
-// Whether the cursors, and the bytes that are still held, are as they were.
+// Whether the cursors, the marks and the bytes that are still held are as they were.
 spec fn Buffer.only_frees(self, before: Buffer) -> Bool {
   identical(@cursors, before.cursors)
+    and @marks.pushed == before.marks.pushed
     and @ring.continues(before.ring)
     and @ring.start >= before.ring.start
     and @ring.end == before.ring.end
-}
-
-spec fn Buffer.keeps_marks(self, before: Buffer) -> Bool {
-  if before.has_valid_marks() {
-    @has_valid_marks() and @marks.covers_all(before.marks, @ring.start)
-  }
-}
-
-// Whether the queue would take any mark that a checker may still make.
-spec fn Buffer.has_valid_marks(self) -> Bool {
-  @marks.is_valid()
-    and @ring.start <= @marks.settled() <= @cleared()
-    and @ring.capacity <= @marks.capacity()
 }
 
 spec fn Buffer.is_true_view(self, view: View) -> Bool {
