@@ -23,6 +23,22 @@ pub fn fill_from_any_source(edit buffer: Buffer) -> Filled {
   })
 }
 
+// The document gains just what a reader says that it put there, whatever it did with the rest.
+pub fn fill_with(edit buffer: Buffer, bytes: [u8]) -> Filled {
+  claim if succeeds and result is :added(count) {
+    count <= bytes.size and buffer.document() == (old buffer).document() + bytes[..count]
+  } else {
+    buffer.document() == (old buffer).document()
+  }
+
+  buffer.fill((edit space) => {
+    for edit byte in space { byte = Source.next_byte() }
+    count = min(space.size, bytes.size)
+    space[..count].copy_from(bytes[..count])
+    count
+  })
+}
+
 pub fn release_to_any_sink(edit buffer: Buffer) {
   buffer.release(piece => if not Sink.accepts(piece.bytes) { fail Broken {} })
 }

@@ -41,6 +41,7 @@ pub unique type Buffer {
   claim every pub method {
     @ring.continues((old self).ring) and @ring.end >= old @ring.end
   }
+  claim every pub method { (old @ring.document).is_prefix_of(@ring.document) }
   claim every pub method except [release] { @ring.start == old @ring.start }
   // Only `advance` clears a byte, and no checker is ever dropped.
   claim every pub method except [advance] { @cursors.starts_with(old @cursors) }
@@ -163,6 +164,7 @@ pub fn Buffer.write(edit self, bytes: [u8]) -> Written fails Refusal {
   claim fails == (@cursors.is_empty() or @has_input_ended)
   claim @written() == (old self).written() + if succeeds { fitting } else { 0 }
   claim if succeeds { @ring.shows((old self).written(), bytes[..fitting]) }
+  claim @ring.document == old @ring.document + bytes[..if succeeds { fitting } else { 0 }]
   claim if succeeds {
     match result {
       :all => fitting == bytes.size
@@ -340,6 +342,9 @@ fn Buffer.oldest_holdup(self) -> Holdup {
 }
 
 // The claims above are written in terms of these definitions, which are never compiled.
+
+// Every byte that has come in.
+pub spec fn Buffer.document(self) -> [u8] { @ring.document }
 
 // A checker that's named is the slowest, and the oldest byte is waiting for it. The output is only
 // named if no checker is at fault.

@@ -103,6 +103,7 @@ spec fn Buffer.only_frees(self, before: Buffer) -> Bool {
   identical(@cursors, before.cursors)
     and @marks.pushed == before.marks.pushed
     and @ring.continues(before.ring)
+    and @ring.document == before.ring.document
     and @ring.start >= before.ring.start
     and @ring.end == before.ring.end
 }

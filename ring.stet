@@ -13,7 +13,11 @@ pub type Ring {
   pub readonly capacity: Size,
   pub readonly start: Size,
   pub readonly end: Size,
+  // For proofs: every byte that ever came in.
+  pub readonly document: ProofOnly<List<u8>> = proof_only([]),
 } where head < capacity <= bytes.size < 2 * capacity and start <= end <= start + capacity
+  claim @document.size == @end
+  claim every offset in @start..@end { @byte_at(offset) == @document[offset] }
   claim every at in @capacity..@bytes.size {
     if is_in_use(at - @capacity, @head, @end - @start, @capacity) {
       @bytes[at] == @bytes[at - @capacity]
@@ -36,7 +40,7 @@ pub fn Ring.room(self) -> Size { @capacity - (@end - @start) }
 pub fn Ring.write(edit self, bytes: [u8]) -> Size {
   claim result == min(bytes.size, (old self).room())
   claim @start == old @start and @end == old @end + result and @continues(old self)
-  claim @shows(old @end, bytes[..result])
+  claim @shows(old @end, bytes[..result]) and @document == old @document + bytes[..result]
 
   count = min(bytes.size, @room())
   at = @index_of(@end)
@@ -124,7 +128,7 @@ simd fn zero_ranges(edit bytes: [u8], start: Size, ranges: [Mark]) {
 
 fn Ring.append(edit self, bytes: [u8]) {
   claim @start == old @start and @end == old @end + bytes.size and @continues(old self)
-  claim @shows(old @end, bytes) and @head == old @head
+  claim @shows(old @end, bytes) and @document == old @document + bytes and @head == old @head
   require bytes.size <= @room(), @index_of(@end) + bytes.size <= @capacity
 
   at = @index_of(@end)
@@ -135,8 +139,10 @@ fn Ring.append(edit self, bytes: [u8]) {
 // Takes in the first `count` bytes of the free space, and mirrors them.
 pub fn Ring.commit(edit self, count: Size) {
   require count <= @room(), @index_of(@end) + count <= @capacity
+  claim @document == old @document + (old self).space()[..count]
 
   at = @index_of(@end)
+  @document = proof_only(@document + @bytes[at..at + count])
   mirror_size = @bytes.size - @capacity
   if at < mirror_size {
     @bytes.copy_items(at, @capacity + at, min(count, mirror_size - at))
