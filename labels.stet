@@ -46,7 +46,7 @@ pub fn Labels.winner(self, a: LabelIndex, b: LabelIndex) -> LabelIndex {
   if (of_a > of_b) | ((of_a == of_b) & (a < b)) { a } else { b }
 }
 
-// The claims on ranges are written in terms of these definitions, which are never compiled.
+// Claims are written in terms of these definitions, which are never compiled.
 
 // Whether `a` is `b`, has a higher priority, or ties and was added first.
 pub spec fn Labels.outranks(self, a: LabelIndex, b: LabelIndex) -> Bool {
@@ -59,4 +59,12 @@ pub spec fn Labels.outranks(self, a: LabelIndex, b: LabelIndex) -> Bool {
 // Whether each label that there was is as it was.
 pub spec fn Labels.extends(self, before: Labels) -> Bool {
   before.entries.is_prefix_of(@entries) and before.stamps.is_prefix_of(@stamps)
+}
+
+pub spec fn Labels.has_text(self, label: Label, text: [u8]) -> Bool {
+  @has(label) and @entries[label.index].text == text
+}
+
+pub spec fn Labels.has_priority(self, label: Label, priority: Int) -> Bool {
+  @has(label) and @entries[label.index].priority == priority
 }

@@ -9,6 +9,13 @@ pub spec fn is_unmarked(start: Int, end: Int, marks: [Mark]) -> Bool {
   every mark in marks { mark.end <= start or end <= mark.start }
 }
 
+// Whether the range is all of one group of marks that overlap, and has their highest label.
+pub spec fn is_merged(range: Mark, marks: [Mark], labels: Labels) -> Bool {
+  is_made_of(range, marks) and every mark in marks {
+    covers(range, mark, labels) or mark.end <= range.start or range.end <= mark.start
+  }
+}
+
 // Whether the range hides all of the mark, behind a label that's at least as high.
 pub spec fn covers(range: Mark, mark: Mark, labels: Labels) -> Bool {
   is_inside(mark, range) and labels.outranks(range.label, mark.label)

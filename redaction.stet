@@ -9,10 +9,12 @@ part releasing
 
 import ./labels { Labels }
 import ./marks { MarkQueue }
-import ./merging { is_unmarked }
+import ./merging { is_merged, is_unmarked }
 import ./offsets
+import ./outlet { Outlet }
 import ./packing { Mark }
 import ./ring { Ring }
+import ./rules { are_right }
 import ./stamps { stamp_of }
 
 pub unique type Buffer {
@@ -23,20 +25,29 @@ pub unique type Buffer {
   slowest: Size = 0,
   labels: Labels = Labels.new(),
   marks: MarkQueue,
+  outlet: Outlet = Outlet.new(),
   has_input_ended: Bool = false,
   // The map of what has been emitted since the last call of `take_map`.
   pub readonly map: OffsetMap = OffsetMap.starting_at(0, 0),
 }
+  // Each piece that has come out is right, even in view of all that has been marked since.
+  claim are_right(@outlet.sent, @ring.document, @marks.pushed, @labels)
+  // Each byte that has left the ring is in a piece, or in a range whose label has yet to come.
+  claim @marks.has_reached(@outlet.old_end(), @ring.start)
+  claim every mark in @marks.pushed { mark.end <= @ring.end }
   // Nothing leaves the ring until every checker has cleared it, and there's always one to wait for.
   claim every cursor in @cursors { @ring.start <= cursor.offset <= @ring.end }
   claim @ring.end == 0 or @cursors.size > 0
   // The queue would take any mark that a checker may still make.
   claim every cursor in @cursors { @marks.settled() <= cursor.offset }
-  claim @marks.dropped() <= @ring.start <= @marks.settled() <= @ring.end
+  claim @marks.settled() <= @ring.end
   claim @ring.capacity <= @marks.capacity() and @marks.is_ranked_by(@labels)
   // Only `mark` adds a mark, and none is ever forgotten.
   claim every pub method except [mark] { @marks.pushed == old @marks.pushed }
   claim every pub method except [mark, release] { identical(@marks, old @marks) }
+  // No label changes once it's added, and only `release` emits.
+  claim every pub method { @labels.extends(old @labels) }
+  claim every pub method except [release] { @outlet.sent == old @outlet.sent }
   // Only `release` frees a byte, and nothing changes one that's being held.
   claim every pub method {
     @ring.continues((old self).ring) and @ring.end >= old @ring.end
@@ -69,7 +80,7 @@ pub data View {
 }
 
 // A part of the output: either a slice of the ring, or the text of a label.
-pub data Piece { bytes: [u8], label: Label? }
+pub type Piece = outlet.Piece
 
 pub type Written = all | stopped(Full)
 
@@ -154,7 +165,12 @@ pub fn Buffer.add_checker(edit self, name: Str) -> Checker fails Refusal {
 // Adds a text that can replace marked bytes. Where marks overlap, the highest priority wins, and
 // then the label that was added first. A label can be added at any time.
 pub fn Buffer.add_label(edit self, text: [u8], priority: Int) -> Label {
-  @labels.add(text, priority, stamp_of(@id, text, priority))
+  claim @labels.has_text(result, text) and @labels.has_priority(result, priority)
+  claim not (old @labels).has(result) and result.stamp == stamp_of(@id, text, priority)
+
+  label = @labels.add(text, priority, stamp_of(@id, text, priority))
+  proof rules.after_label(@outlet.sent, @ring.document, @marks.pushed, old @labels, @labels)
+  label
 }
 
 // Copies in as many of the bytes as fit.
@@ -174,6 +190,7 @@ pub fn Buffer.write(edit self, bytes: [u8]) -> Written fails Refusal {
 
   @check_input()
   accepted = @ring.write(bytes)
+  proof rules.after_input(@outlet.sent, old @ring.document, @marks.pushed, @labels, @ring.document)
   if accepted == bytes.size { :all } else { :stopped(Full { accepted, holdup: @oldest_holdup() }) }
 }
 
@@ -189,6 +206,7 @@ pub fn Buffer.fill<E>(edit self, read: fn(edit [u8]) -> Int fails E) -> Filled f
   count = read(edit @ring.space())
   if not 0 <= count <= @ring.space().size { fail Refusal.bad_count }
   @ring.commit(count)
+  proof rules.after_input(@outlet.sent, old @ring.document, @marks.pushed, @labels, @ring.document)
   :added(count)
 }
 
@@ -235,7 +253,9 @@ pub fn Buffer.mark(edit self, checker: Checker, start: Int, end: Int, label: Lab
   // Accepting this would leave text showing whenever a caller passed a size in place of an end.
   if end <= start { fail :empty_range }
   @check_uncleared(checker, start, end)
-  @marks.push(Mark { start, end, label: label.index })
+  mark = Mark { start, end, label: label.index }
+  proof rules.after_mark(@outlet.sent, @ring.document, @marks.pushed, @labels, mark)
+  @marks.push(mark)
 }
 
 // Moves the checker's cursor forward, which clears every byte before `offset` for good.

@@ -17,83 +17,119 @@ fn Buffer.release_batch<E>(edit self, cleared: Size, emit: fn(Piece) fails E) fa
   claim @only_frees(old self)
 
   (bytes, start, ready) = (@ring.oldest(cleared), @released(), @marks.ready())
+  proof @marks.output_is_at_next(@outlet.old_end(), start)
   var at = start, count: Size = 0
   {
     for done, range in ready[..ready.size - 1] {
       invariant count == done and at == if count == 0 { start } else { ready[count - 1].end }
+      invariant @outlet.old_end() == at
+      invariant are_right(@outlet.sent, @ring.document, @marks.pushed, @labels)
 
       if range.start > at {
         proof @marks.gap_is_unmarked(count, at, range.start)
-        emit_kept(@ring, @cursors, @marks, at, bytes[at - start..range.start - start], emit)
+        kept = bytes[at - start..range.start - start]
+        emit_kept(edit @outlet, @ring, @cursors, @marks, @labels, kept, emit)
         at = range.start
       }
 
-      (label, text) = (@labels.at(range.label), @labels.text(range.label))
-      emit(Piece { bytes: text, label })
-      @map.add_replaced(Span { start: range.start, end: range.end }, text.size, label)
+      proof @marks.range_is_merged(count, @labels)
+      emit_label(edit @outlet, edit @map, @ring, @cursors, @marks, @labels, range, emit)
       (at, count) = (range.end, done + 1)
     }
   } catch failure {
-    @free_batch(at, count, cleared)
+    free_batch(edit @ring, edit @marks, edit @map, at, count)
     fail failure
   }
 
-  @free_batch(at, count, cleared)
+  free_batch(edit @ring, edit @marks, edit @map, at, count)
 }
 
 // Frees the bytes before `end`, among which are the first `count` ranges that are ready.
-fn Buffer.free_batch(edit self, end: Size, count: Size, cleared: Size) {
-  require end <= cleared
-  proved require end <= @marks.settled() and count <= @marks.ready().size
-  proved require count == 0 or @marks.ready()[count - 1].end <= end
-  proved require every cursor in @cursors { cleared <= cursor.offset }
-  claim @only_frees(old self)
+fn free_batch(edit ring: Ring, edit marks: MarkQueue, edit map: OffsetMap, end: Size, count: Size) {
+  proved require count < marks.ready().size and end <= marks.ready()[count].start
+  proved require end >= if count == 0 { marks.dropped() } else { marks.ready()[count - 1].end }
+  claim marks.has_reached(end, end) and ring.start == end
 
-  @map.add_kept(end - @map.old_span.end)
-  @ring.erase_ranges_before(end, @marks.ready()[..count])
-  if count > 0 { @marks.drop_ready(count) }
+  map.add_kept(end - map.old_span.end)
+  ring.erase_ranges_before(end, marks.ready()[..count])
+  if count > 0 { marks.drop_ready(count) }
+  proof marks.gap_is_unmarked(0, marks.dropped(), end)
 }
 
 // Releases the oldest bytes, as far as the next start or end of a range.
 fn Buffer.release_piece<E>(edit self, cleared: Size, emit: fn(Piece) fails E) fails E {
-  proved require every cursor in @cursors { cleared <= cursor.offset }
+  proved require @released() < cleared <= @written()
+    and every cursor in @cursors { cleared <= cursor.offset }
   proved require @marks.settled() >= cleared or @marks.ready().size >= 2
   claim @only_frees(old self)
 
+  proof @marks.output_is_at_next(@outlet.old_end(), @released())
   if @marks.ready().first() is some(range) and range.start <= @released() {
     // A later mark starts at `cleared` or beyond, so it can only join a range that ends past there.
     // Until none can, the range's bytes leave the ring, but its label waits.
     if range.end <= cleared {
-      (label, text) = (@labels.at(range.label), @labels.text(range.label))
-      emit(Piece { bytes: text, label })
-      @map.add_replaced(Span { start: range.start, end: range.end }, text.size, label)
+      proof @marks.range_is_merged(0, @labels)
+      emit_label(edit @outlet, edit @map, @ring, @cursors, @marks, @labels, range, emit)
       @marks.drop_ready(1)
     }
 
+    proof if range.end > cleared { @marks.first_goes_on(cleared) }
     @ring.erase_before(min(range.end, cleared))
   } else {
     bytes = @ring.oldest(@marks.next_start(cleared))
-    proof @marks.gap_is_unmarked(0, @released(), @released() + bytes.size)
-    emit_kept(@ring, @cursors, @marks, @released(), bytes, emit)
+    end = @released() + bytes.size
+    proof @marks.gap_is_unmarked(0, @marks.dropped(), end)
+    emit_kept(edit @outlet, @ring, @cursors, @marks, @labels, bytes, emit)
     @map.add_kept(bytes.size)
-    @ring.drop_before(@released() + bytes.size)
+    @ring.drop_before(end)
   }
 }
 
 // This is the only way out for the document's own bytes.
 inline fn emit_kept<E>(
+  edit outlet: Outlet,
   ring: Ring,
   cursors: [Cursor],
   marks: MarkQueue,
-  start: Size,
+  labels: Labels,
   bytes: [u8],
   emit: fn(Piece) fails E,
 ) fails E {
-  proved require ring.shows(start, bytes)
-  proved require every cursor in cursors { start + bytes.size <= cursor.offset }
-  proved require is_unmarked(start, start + bytes.size, marks.pushed)
+  spec start = (old outlet).old_end()
+  spec end = start + bytes.size
 
-  emit(Piece { bytes, label: none })
+  proved require start < end and ring.shows(start, bytes)
+  proved require every cursor in cursors { end <= cursor.offset }
+  proved require is_unmarked(start, end, marks.pushed)
+  proved require are_right(outlet.sent, ring.document, marks.pushed, labels)
+  claim are_right(outlet.sent, ring.document, marks.pushed, labels)
+  claim outlet.old_end() == if succeeds { end } else { start }
+
+  prove bytes == ring.document[start..end]
+  outlet.send(Piece { bytes, label: none }, proof_only(end), emit)
+}
+
+// This is the only way out for a label.
+inline fn emit_label<E>(
+  edit outlet: Outlet,
+  edit map: OffsetMap,
+  ring: Ring,
+  cursors: [Cursor],
+  marks: MarkQueue,
+  labels: Labels,
+  range: Mark,
+  emit: fn(Piece) fails E,
+) fails E {
+  proved require outlet.old_end() == range.start < range.end <= ring.end
+  proved require every cursor in cursors { range.end <= cursor.offset }
+  proved require is_merged(range, marks.pushed, labels)
+  proved require are_right(outlet.sent, ring.document, marks.pushed, labels)
+  claim are_right(outlet.sent, ring.document, marks.pushed, labels)
+  claim outlet.old_end() == if succeeds { range.end } else { range.start }
+
+  (label, text) = (labels.at(range.label), labels.text(range.label))
+  outlet.send(Piece { bytes: text, label }, proof_only(range.end), emit)
+  map.add_replaced(Span { start: range.start, end: range.end }, text.size, label)
 }
 
 // The claims above are written in terms of these definitions, which are never compiled.
