@@ -65,6 +65,4 @@ pub spec fn Labels.has_text(self, label: Label, text: [u8]) -> Bool {
   @has(label) and @entries[label.index].text == text
 }
 
-pub spec fn Labels.has_priority(self, label: Label, priority: Int) -> Bool {
-  @has(label) and @entries[label.index].priority == priority
-}
+pub spec fn Labels.priority(self, index: LabelIndex) -> Int { @entries.get(index)?.priority else 0 }

@@ -1,6 +1,7 @@
 // The map between offsets in the document (old) and in the output (new).
 
 import ./labels { Label }
+import ./outlet { Outlet, Sent }
 import ./search { first_above }
 
 pub data Span { start: Size, end: Size }
@@ -86,6 +87,47 @@ internal inline fn OffsetMap.add_replaced(edit self, old_span: Span, new_size: S
 
 // The claims above are written in terms of these definitions, which are never compiled.
 
+// Whether the map has each piece that came out since it began. Its end may lag behind the last few
+// kept bytes.
+internal spec fn OffsetMap.follows(self, outlet: Outlet) -> Bool {
+  @old_span.end <= outlet.old_end()
+    and @new_span.end - @old_span.end == outlet.new_end() - outlet.old_end()
+    and has_pieces(@replacements, @old_span.start, @new_span.start, outlet.sent)
+}
+
+spec fn has_pieces(all: [Replacement], old_start: Int, new_start: Int, sent: [Sent]) -> Bool {
+  opaque
+
+  every piece in sent {
+    piece.end <= old_start
+      or (piece.start >= old_start and has_piece(all, new_start - old_start, piece))
+  }
+}
+
+spec fn has_piece(all: [Replacement], first_shift: Int, piece: Sent) -> Bool {
+  if piece.label is none {
+    any next in 0..=all.size { is_kept_before(all, next, first_shift, piece) }
+  } else {
+    any each in all { describes(each, piece) }
+  }
+}
+
+// Whether the piece is among the kept bytes just before `all[next]`, and has moved as far as they.
+spec fn is_kept_before(all: [Replacement], next: Int, first_shift: Int, piece: Sent) -> Bool {
+  0 <= next <= all.size
+    and (next == 0 or all[next - 1].old_span.end <= piece.start)
+    and (next == all.size or piece.end <= all[next].old_span.start)
+    and piece.new_start - piece.start == shift_after(all[..next].last(), first_shift)
+}
+
+internal spec fn describes(replacement: Replacement, piece: Sent) -> Bool {
+  piece.label == replacement.label
+    and replacement.old_span.start == piece.start
+    and replacement.old_span.end == piece.end
+    and replacement.new_span.start == piece.new_start
+    and replacement.new_span.end == piece.new_start + piece.bytes.size
+}
+
 spec fn covers(span: Span, offset: Int) -> Bool { span.start <= offset < span.end }
 
 spec fn is_within(inner: Span, outer: Span) -> Bool {
@@ -99,4 +141,70 @@ spec fn shift_after(replacement: Replacement?, otherwise: Int) -> Int {
 
 spec fn shift_before(replacement: Replacement?, otherwise: Int) -> Int {
   if replacement is some(it) { it.new_span.start - it.old_span.start } else { otherwise }
+}
+
+internal proof fn OffsetMap.follows_kept(self, before: Outlet, outlet: Outlet) {
+  require @follows(before), outlet.sent.size == before.sent.size + 1
+  require before.sent.is_prefix_of(outlet.sent), is_slice(outlet.sent[before.sent.size])
+  claim @follows(outlet)
+
+  prove outlet.sent[..before.sent.size] == before.sent
+  prove is_kept_before(
+    @replacements,
+    @replacements.size,
+    @new_span.start - @old_span.start,
+    outlet.sent[before.sent.size],
+  )
+}
+
+internal proof fn OffsetMap.follows_label(
+  self,
+  old_map: OffsetMap,
+  before: Outlet,
+  outlet: Outlet,
+) {
+  require old_map.follows(before),
+    outlet.sent.size == before.sent.size + 1,
+    before.sent.is_prefix_of(outlet.sent)
+  require @replacements.size == old_map.replacements.size + 1,
+    old_map.replacements.is_prefix_of(@replacements)
+  require describes(@replacements[old_map.replacements.size], outlet.sent[before.sent.size])
+  require @old_span.start == old_map.old_span.start, @new_span.start == old_map.new_span.start
+  require @old_span.end == outlet.old_end(), @new_span.end == outlet.new_end()
+  claim @follows(outlet)
+
+  shift = @new_span.start - @old_span.start
+  prove outlet.sent[..before.sent.size] == before.sent
+  prove every piece in before.sent {
+    every next in 0..=old_map.replacements.size {
+      if is_kept_before(old_map.replacements, next, shift, piece) {
+        is_kept_before(@replacements, next, shift, piece)
+      }
+    }
+  }
+
+  prove every piece in before.sent {
+    if has_piece(old_map.replacements, shift, piece) { has_piece(@replacements, shift, piece) }
+  }
+}
+
+spec fn is_slice(piece: Sent) -> Bool {
+  piece.label is none and piece.bytes.size == piece.end - piece.start
+}
+
+// Looking up a byte of a piece, on either side, leads to that piece on the other.
+internal proof fn OffsetMap.finds(self, outlet: Outlet, piece: Sent, from: Size, to: Size) {
+  require @follows(outlet), @old_span.end == outlet.old_end(), outlet.sent.has(piece)
+  require @old_span.start <= from, piece.start <= from < piece.end
+  claim if piece.label is none {
+    if to - piece.new_start == from - piece.start {
+      @to_new(from) == :kept(to) and @to_old(to) == :kept(from)
+    }
+  } else {
+    @to_new(from) is some(:replaced(found))
+      and describes(found, piece)
+      and if 0 <= to - piece.new_start < piece.bytes.size { @to_old(to) == :replaced(found) }
+  }
+
+  prove has_piece(@replacements, @new_span.start - @old_span.start, piece)
 }

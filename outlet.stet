@@ -48,3 +48,17 @@ spec fn old_end_of(sent: [Sent]) -> Int {
 spec fn new_end_of(sent: [Sent]) -> Int {
   if sent.last() is some(piece) { piece.new_start + piece.bytes.size } else { 0 }
 }
+
+pub proof fn Outlet.leaves_no_gap(self, count: Int, offset: Int) {
+  require 0 <= count <= @sent.size, 0 <= offset < old_end_of(@sent[..count])
+  claim any piece in @sent { piece.start <= offset < piece.end }
+
+  if offset < @sent[count - 1].start { @leaves_no_gap(count - 1, offset) }
+}
+
+pub proof fn Outlet.keeps_order(self, earlier: Int, later: Int) {
+  require 0 <= earlier < later < @sent.size
+  claim @sent[earlier].end <= @sent[later].start
+
+  if earlier + 1 < later { @keeps_order(earlier, later - 1) }
+}

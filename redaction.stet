@@ -5,13 +5,13 @@
 
 pub module
 
-part releasing
+part promises, releasing
 
 import ./labels { Labels }
 import ./marks { MarkQueue }
 import ./merging { is_merged, is_unmarked }
 import ./offsets
-import ./outlet { Outlet }
+import ./outlet { Outlet, Sent }
 import ./packing { Mark }
 import ./ring { Ring }
 import ./rules { are_right }
@@ -35,6 +35,8 @@ pub unique type Buffer {
   // Each byte that has left the ring is in a piece, or in a range whose label has yet to come.
   claim @marks.has_reached(@outlet.old_end(), @ring.start)
   claim every mark in @marks.pushed { mark.end <= @ring.end }
+  // The map is that of the pieces.
+  claim @map.follows(@outlet) and @map.old_span.end == @outlet.old_end()
   // Nothing leaves the ring until every checker has cleared it, and there's always one to wait for.
   claim every cursor in @cursors { @ring.start <= cursor.offset <= @ring.end }
   claim @ring.end == 0 or @cursors.size > 0
@@ -165,7 +167,7 @@ pub fn Buffer.add_checker(edit self, name: Str) -> Checker fails Refusal {
 // Adds a text that can replace marked bytes. Where marks overlap, the highest priority wins, and
 // then the label that was added first. A label can be added at any time.
 pub fn Buffer.add_label(edit self, text: [u8], priority: Int) -> Label {
-  claim @labels.has_text(result, text) and @labels.has_priority(result, priority)
+  claim @labels.has_text(result, text) and @labels.priority(result.index) == priority
   claim not (old @labels).has(result) and result.stamp == stamp_of(@id, text, priority)
 
   label = @labels.add(text, priority, stamp_of(@id, text, priority))
@@ -291,6 +293,9 @@ pub fn Buffer.release<E>(edit self, emit: fn(Piece) fails E) fails E {
 // Hands over the map, and starts a new one where it ends. The map grows with each replacement, so
 // a long stream should call this now and then, and save or drop the result.
 pub fn Buffer.take_map(edit self) -> OffsetMap {
+  claim identical(result, old @map) and @map.replacements.is_empty()
+  claim @map.old_span.start == result.old_span.end and @map.new_span.start == result.new_span.end
+
   next = OffsetMap.starting_at(@map.old_span.end, @map.new_span.end)
   replace(edit @map, next)
 }
@@ -364,7 +369,7 @@ fn Buffer.oldest_holdup(self) -> Holdup {
 // The claims above are written in terms of these definitions, which are never compiled.
 
 // Every byte that has come in.
-pub spec fn Buffer.document(self) -> [u8] { @ring.document }
+internal spec fn Buffer.document(self) -> [u8] { @ring.document }
 
 // A checker that's named is the slowest, and the oldest byte is waiting for it. The output is only
 // named if no checker is at fault.

@@ -22,13 +22,13 @@ fn Buffer.release_batch<E>(edit self, cleared: Size, emit: fn(Piece) fails E) fa
   {
     for done, range in ready[..ready.size - 1] {
       invariant count == done and at == if count == 0 { start } else { ready[count - 1].end }
-      invariant @outlet.old_end() == at
+      invariant @outlet.old_end() == at and @map.follows(@outlet)
       invariant are_right(@outlet.sent, @ring.document, @marks.pushed, @labels)
 
       if range.start > at {
         proof @marks.gap_is_unmarked(count, at, range.start)
         kept = bytes[at - start..range.start - start]
-        emit_kept(edit @outlet, @ring, @cursors, @marks, @labels, kept, emit)
+        emit_kept(edit @outlet, @map, @ring, @cursors, @marks, @labels, kept, emit)
         at = range.start
       }
 
@@ -79,7 +79,7 @@ fn Buffer.release_piece<E>(edit self, cleared: Size, emit: fn(Piece) fails E) fa
     bytes = @ring.oldest(@marks.next_start(cleared))
     end = @released() + bytes.size
     proof @marks.gap_is_unmarked(0, @marks.dropped(), end)
-    emit_kept(edit @outlet, @ring, @cursors, @marks, @labels, bytes, emit)
+    emit_kept(edit @outlet, @map, @ring, @cursors, @marks, @labels, bytes, emit)
     @map.add_kept(bytes.size)
     @ring.drop_before(end)
   }
@@ -88,6 +88,7 @@ fn Buffer.release_piece<E>(edit self, cleared: Size, emit: fn(Piece) fails E) fa
 // This is the only way out for the document's own bytes.
 inline fn emit_kept<E>(
   edit outlet: Outlet,
+  map: OffsetMap,
   ring: Ring,
   cursors: [Cursor],
   marks: MarkQueue,
@@ -101,12 +102,13 @@ inline fn emit_kept<E>(
   proved require start < end and ring.shows(start, bytes)
   proved require every cursor in cursors { end <= cursor.offset }
   proved require is_unmarked(start, end, marks.pushed)
-  proved require are_right(outlet.sent, ring.document, marks.pushed, labels)
-  claim are_right(outlet.sent, ring.document, marks.pushed, labels)
+  proved require are_right(outlet.sent, ring.document, marks.pushed, labels) and map.follows(outlet)
+  claim are_right(outlet.sent, ring.document, marks.pushed, labels) and map.follows(outlet)
   claim outlet.old_end() == if succeeds { end } else { start }
 
   prove bytes == ring.document[start..end]
   outlet.send(Piece { bytes, label: none }, proof_only(end), emit)
+  proof map.follows_kept(old outlet, outlet)
 }
 
 // This is the only way out for a label.
@@ -123,13 +125,15 @@ inline fn emit_label<E>(
   proved require outlet.old_end() == range.start < range.end <= ring.end
   proved require every cursor in cursors { range.end <= cursor.offset }
   proved require is_merged(range, marks.pushed, labels)
-  proved require are_right(outlet.sent, ring.document, marks.pushed, labels)
-  claim are_right(outlet.sent, ring.document, marks.pushed, labels)
+  proved require are_right(outlet.sent, ring.document, marks.pushed, labels) and map.follows(outlet)
+  claim are_right(outlet.sent, ring.document, marks.pushed, labels) and map.follows(outlet)
   claim outlet.old_end() == if succeeds { range.end } else { range.start }
+  claim if succeeds { map.old_span.end == range.end } else { identical(map, old map) }
 
   (label, text) = (labels.at(range.label), labels.text(range.label))
   outlet.send(Piece { bytes: text, label }, proof_only(range.end), emit)
   map.add_replaced(Span { start: range.start, end: range.end }, text.size, label)
+  proof map.follows_label(old map, old outlet, outlet)
 }
 
 // The claims above are written in terms of these definitions, which are never compiled.

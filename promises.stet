@@ -1,0 +1,77 @@
+// What a firm relies on, a byte at a time, and without the definitions in rules.stet. Each of these
+// holds of every buffer, and so after any calls. They are never compiled.
+
+part of redaction
+
+internal proof fn Buffer.never_releases_an_uncleared_byte(self) {
+  claim every piece in @outlet.sent {
+    every cursor in @cursors { piece.end <= cursor.offset }
+  }
+}
+
+internal proof fn Buffer.never_releases_a_marked_byte(self, offset: Size) {
+  require any mark in @marks.pushed { mark.start <= offset < mark.end }
+  claim every piece in @outlet.sent {
+    if piece.label is none { not piece.start <= offset < piece.start + piece.bytes.size }
+  }
+}
+
+internal proof fn Buffer.never_loses_an_unmarked_byte(self, offset: Size) {
+  require offset < @released(), every mark in @marks.pushed { not mark.start <= offset < mark.end }
+  claim any piece in @outlet.sent {
+    piece.label is none and piece.bytes.get(offset - piece.start) == @ring.document[offset]
+  }
+
+  prove not merging.is_crossed(offset, @marks.pushed)
+  prove not merging.is_crossed(offset + 1, @marks.pushed)
+
+  @outlet.leaves_no_gap(@outlet.sent.size, offset)
+  prove every piece in @outlet.sent {
+    rules.is_right(piece, @ring.document, @marks.pushed, @labels)
+  }
+
+  prove every piece in @outlet.sent {
+    if piece.start <= offset < piece.end { piece.label is none }
+  }
+}
+
+internal proof fn Buffer.never_repeats_or_reorders(self, earlier: Size, later: Size) {
+  require earlier < later < @outlet.sent.size
+  claim @outlet.sent[earlier].end <= @outlet.sent[later].start
+
+  @outlet.keeps_order(earlier, later)
+}
+
+// A mark is never split between two labels, or hidden behind one of a lower priority than its own.
+internal proof fn Buffer.never_understates_a_mark(self, piece: Sent, mark: Mark) {
+  require @outlet.sent.has(piece), @marks.pushed.has(mark)
+  require piece.start < mark.end, mark.start < piece.end
+  claim piece.start <= mark.start and mark.end <= piece.end
+  claim piece.label is some(label) and @labels.priority(label.index) >= @labels.priority(mark.label)
+
+  prove rules.is_right(piece, @ring.document, @marks.pushed, @labels)
+}
+
+// Only a mark that goes on past the bytes that have left the ring can hold a piece back.
+internal proof fn Buffer.never_holds_a_piece_back(self) {
+  require @is_done() or every mark in @marks.pushed { not mark.start < @released() < mark.end }
+  claim @outlet.old_end() == @released()
+
+  prove not merging.is_crossed(@released(), @marks.pushed)
+}
+
+// `from` is an offset in the document, and `to` is one in the output.
+internal proof fn Buffer.never_maps_wrongly(self, piece: Sent, from: Size, to: Size) {
+  require @outlet.sent.has(piece), @map.old_span.start <= from, piece.start <= from < piece.end
+  claim if piece.label is none {
+    if to - piece.new_start == from - piece.start {
+      @map.to_new(from) == :kept(to) and @map.to_old(to) == :kept(from)
+    }
+  } else {
+    @map.to_new(from) is some(:replaced(found))
+      and offsets.describes(found, piece)
+      and if 0 <= to - piece.new_start < piece.bytes.size { @map.to_old(to) == :replaced(found) }
+  }
+
+  @map.finds(@outlet, piece, from, to)
+}
