@@ -1,6 +1,7 @@
 // This file is only here for its proofs, and the package's users can't import it.
 
-import ./redaction { Buffer, Filled, OffsetMap }
+import ./outlet { Outlet, Piece }
+import ./redaction { Buffer, Filled, Label, OffsetMap }
 import ./stamps { stamp_of }
 
 // A function that takes a closure is proved for the closures that it's given. These ports let the
@@ -39,8 +40,34 @@ pub fn fill_with(edit buffer: Buffer, bytes: [u8]) -> Filled {
   })
 }
 
-pub fn release_to_any_sink(edit buffer: Buffer) {
+// No piece gets out except through the outlet, where the proofs see it. This kind of rule is only
+// about exports, which is why the function below is one.
+claim before Sink.accepts(_) inside Outlet.send { not Sink.accepts called }
+
+export fn release_to_any_sink(edit buffer: Buffer) fails Broken {
   buffer.release(piece => if not Sink.accepts(piece.bytes) { fail Broken {} })
+}
+
+// The outlet passes a piece on once, as it is, and passes back any failure.
+pub fn send_and_record(
+  edit outlet: Outlet,
+  piece: Piece,
+  end: Size,
+  is_broken: Bool,
+) -> List<(List<u8>, Label?)> {
+  proved require outlet.old_end() < end
+  claim fails == is_broken
+  claim if succeeds {
+    result.size == 1 and result[0].0 == piece.bytes and result[0].1 == piece.label
+  }
+
+  var received = List<(List<u8>, Label?)>()
+  outlet.send(piece, proof_only(end), given => {
+    if is_broken { fail Broken {} }
+    received.push((copy given.bytes, given.label))
+  })
+
+  received
 }
 
 // A byte that was kept leads back to itself, in either direction.
