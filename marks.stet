@@ -85,6 +85,7 @@ pub fn MarkQueue.settle(edit self, limit: Size, labels: Labels) {
       and @dropped() == (old self).dropped()
       and @capacity() == (old self).capacity()
     invariant (old self).settled() <= @settled() <= limit
+    decreases limit - @settled()
 
     @waiting.settle_open_block(limit, edit @ranges, labels)
   }

@@ -45,6 +45,8 @@ pub fn fill_with(edit buffer: Buffer, bytes: [u8]) -> Filled {
 claim before Sink.accepts(_) inside Outlet.send { not Sink.accepts called }
 
 export fn release_to_any_sink(edit buffer: Buffer) fails Broken {
+  claim terminates
+
   buffer.release(piece => if not Sink.accepts(piece.bytes) { fail Broken {} })
 }
 

@@ -47,8 +47,8 @@ pub unique type Buffer {
   // Only `mark` adds a mark, and none is ever forgotten.
   claim every pub method except [mark] { @marks.pushed == old @marks.pushed }
   claim every pub method except [mark, release] { identical(@marks, old @marks) }
-  // No label changes once it's added, and only `release` emits.
-  claim every pub method { @labels.extends(old @labels) }
+  // Nothing changes the id, or a label once it's added, and only `release` emits.
+  claim every pub method { @id == old @id and @labels.extends(old @labels) }
   claim every pub method except [release] { @outlet.sent == old @outlet.sent }
   // Only `release` frees a byte, and nothing changes one that's being held.
   claim every pub method {
@@ -144,7 +144,7 @@ pub fn Buffer.new(capacity: Int, window: Int, id: u32 = 0) -> Buffer fails Refus
     result.ring.capacity == capacity and result.ring.window() == window
   }
 
-  claim if succeeds { result.written() == 0 }
+  claim if succeeds { result.id == id and result.written() == 0 }
 
   if not 1 <= window <= capacity { fail :bad_window }
   Buffer { id, ring: Ring.new(capacity, window), marks: MarkQueue.new(capacity) }
@@ -157,6 +157,9 @@ pub fn Buffer.add_checker(edit self, name: Str) -> Checker fails Refusal {
   claim if succeeds {
     result.index == old @cursors.size and @cursors[result.index].name == name
   }
+
+  claim if succeeds { @has_checker(result) and result.stamp == stamp_of(@id, name) }
+  claim @cursors.size == old @cursors.size + Int(succeeds)
 
   if @written() > 0 { fail :input_has_begun }
   stamp = stamp_of(@id, name)
@@ -225,15 +228,19 @@ pub fn Buffer.holdup(self) -> Holdup? {
 
 // Shows the bytes at the checker's cursor. More may follow them, since the ring has a seam.
 pub fn Buffer.view(self, checker: Checker) -> View {
+  claim @has_checker(checker)
   claim result.start == @cursor(checker) and @is_true_view(result)
+  claim never allocates
 
   @view_at(@cursor(checker))
 }
 
 // Shows the bytes at `offset`, for a checker that reads ahead of what it has cleared.
 pub fn Buffer.view_from(self, checker: Checker, offset: Int) -> View fails Refusal {
+  claim @has_checker(checker)
   claim succeeds == (@cursor(checker) <= offset <= @written())
   claim if succeeds { result.start == offset and @is_true_view(result) }
+  claim never allocates
 
   @check_uncleared(checker, offset, offset)
   @view_at(offset)
@@ -262,7 +269,7 @@ pub fn Buffer.mark(edit self, checker: Checker, start: Int, end: Int, label: Lab
 
 // Moves the checker's cursor forward, which clears every byte before `offset` for good.
 pub fn Buffer.advance(edit self, checker: Checker, offset: Int) fails Refusal {
-  claim (old self).has_checker(checker)
+  claim (old self).has_checker(checker) and @has_checker(checker)
   claim succeeds == ((old self).cursor(checker) <= offset <= @written())
   claim if succeeds { @cursor(checker) == offset } else { identical(self, old self) }
   claim @cursors.size == old @cursors.size
@@ -278,12 +285,14 @@ pub fn Buffer.advance(edit self, checker: Checker, offset: Int) fails Refusal {
 // piece that it was given stays in the buffer, and the next call begins with it.
 pub fn Buffer.release<E>(edit self, emit: fn(Piece) fails E) fails E {
   claim if succeeds { @released() == @cleared() }
+  claim (old @outlet.sent).is_prefix_of(@outlet.sent)
 
   if @cursors.get(@slowest) is some(cursor) and cursor.offset == @released() { return }
   cleared = @cleared()
   @slowest = @cursors.find_where(cursor => cursor.offset == cleared) else 0
   while @released() < cleared {
     invariant @only_frees(old self)
+    decreases cleared - @released()
 
     @marks.settle(cleared, @labels)
     if @has_batch(cleared) { @release_batch(cleared, emit) } else { @release_piece(cleared, emit) }
@@ -305,6 +314,8 @@ pub fn Buffer.written(self) -> Size { @ring.end }
 
 // How much of the document this checker has cleared.
 pub fn Buffer.cursor(self, checker: Checker) -> Size {
+  claim @has_checker(checker)
+
   @check_checker(checker)
   @cursors[checker.index].offset
 }
@@ -371,14 +382,16 @@ fn Buffer.oldest_holdup(self) -> Holdup {
 // Every byte that has come in.
 internal spec fn Buffer.document(self) -> [u8] { @ring.document }
 
-// A checker that's named is the slowest, and the oldest byte is waiting for it. The output is only
-// named if no checker is at fault.
+// A checker that's named is the first of the slowest, and the oldest byte is waiting for it. The
+// output is only named if no checker is at fault.
 spec fn Buffer.is_held_up_by(self, holdup: Holdup) -> Bool {
   match holdup {
     :checker(laggard) => {
       @cursors.get(laggard.checker.index) is some(named)
+        and @has_checker(laggard.checker)
         and named.name == laggard.name
         and named.offset == laggard.cursor == @ring.start
+        and every earlier in @cursors[..laggard.checker.index] { earlier.offset > @ring.start }
     }
     :output => every cursor in @cursors { cursor.offset > @ring.start }
   }

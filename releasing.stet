@@ -14,7 +14,7 @@ fn Buffer.has_batch(self, cleared: Size) -> Bool {
 fn Buffer.release_batch<E>(edit self, cleared: Size, emit: fn(Piece) fails E) fails E {
   proved require every cursor in @cursors { cleared <= cursor.offset }
   proved require @has_batch(cleared)
-  claim @only_frees(old self)
+  claim @only_frees(old self) and if succeeds { @released() > (old self).released() }
 
   (bytes, start, ready) = (@ring.oldest(cleared), @released(), @marks.ready())
   proof @marks.output_is_at_next(@outlet.old_end(), start)
@@ -23,6 +23,7 @@ fn Buffer.release_batch<E>(edit self, cleared: Size, emit: fn(Piece) fails E) fa
     for done, range in ready[..ready.size - 1] {
       invariant count == done and at == if count == 0 { start } else { ready[count - 1].end }
       invariant @outlet.old_end() == at and @map.follows(@outlet)
+      invariant (old @outlet.sent).is_prefix_of(@outlet.sent)
       invariant are_right(@outlet.sent, @ring.document, @marks.pushed, @labels)
 
       if range.start > at {
@@ -61,7 +62,7 @@ fn Buffer.release_piece<E>(edit self, cleared: Size, emit: fn(Piece) fails E) fa
   proved require @released() < cleared <= @written()
     and every cursor in @cursors { cleared <= cursor.offset }
   proved require @marks.settled() >= cleared or @marks.ready().size >= 2
-  claim @only_frees(old self)
+  claim @only_frees(old self) and if succeeds { @released() > (old self).released() }
 
   proof @marks.output_is_at_next(@outlet.old_end(), @released())
   if @marks.ready().first() is some(range) and range.start <= @released() {
@@ -104,6 +105,7 @@ inline fn emit_kept<E>(
   proved require is_unmarked(start, end, marks.pushed)
   proved require are_right(outlet.sent, ring.document, marks.pushed, labels) and map.follows(outlet)
   claim are_right(outlet.sent, ring.document, marks.pushed, labels) and map.follows(outlet)
+  claim (old outlet.sent).is_prefix_of(outlet.sent)
   claim outlet.old_end() == if succeeds { end } else { start }
 
   prove bytes == ring.document[start..end]
@@ -127,6 +129,7 @@ inline fn emit_label<E>(
   proved require is_merged(range, marks.pushed, labels)
   proved require are_right(outlet.sent, ring.document, marks.pushed, labels) and map.follows(outlet)
   claim are_right(outlet.sent, ring.document, marks.pushed, labels) and map.follows(outlet)
+  claim (old outlet.sent).is_prefix_of(outlet.sent)
   claim outlet.old_end() == if succeeds { range.end } else { range.start }
   claim if succeeds { map.old_span.end == range.end } else { identical(map, old map) }
 
@@ -138,12 +141,14 @@ inline fn emit_label<E>(
 
 // The claims above are written in terms of these definitions, which are never compiled.
 
-// Whether the cursors, the marks and the bytes that are still held are as they were.
+// Whether the cursors, the marks, the earlier pieces and the bytes that are still held are as they
+// were.
 spec fn Buffer.only_frees(self, before: Buffer) -> Bool {
   identical(@cursors, before.cursors)
     and @marks.pushed == before.marks.pushed
     and @ring.continues(before.ring)
     and @ring.document == before.ring.document
+    and before.outlet.sent.is_prefix_of(@outlet.sent)
     and @ring.start >= before.ring.start
     and @ring.end == before.ring.end
 }

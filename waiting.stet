@@ -137,6 +137,7 @@ inline fn Waiting.take_strays(
       and ranges.floor <= limit
       and @open_block().unpacked.is_empty()
     invariant @has_same_later_blocks(old self) and @has_only_moved(old self, ranges, old ranges)
+    decreases @strays.size
 
     proof heap_root_is_minimum(@strays.items(), is_earlier)
     @take_packed(open, stray.start, edit ranges, labels)
