@@ -67,7 +67,6 @@ pub fn MarkQueue.drop_ready(edit self, count: Size) {
   claim is_unmarked(@dropped(), @dropped(), @pushed)
 
   @ranges.drop_first(count)
-  proof @gap_is_unmarked(0, @dropped(), @dropped())
 }
 
 // Merges marks that start before `limit`, at least until no more of those can join the first range
@@ -81,10 +80,6 @@ pub fn MarkQueue.settle(edit self, limit: Size, labels: Labels) {
   if @ready().size >= 2 or @settled() >= limit { return }
   @ranges.compact()
   while @settled() < limit and @ready().size < batch_size {
-    invariant @is_ranked_by(labels)
-      and @dropped() == (old self).dropped()
-      and @capacity() == (old self).capacity()
-    invariant (old self).settled() <= @settled() <= limit
     decreases limit - @settled()
 
     @waiting.settle_open_block(limit, edit @ranges, labels)

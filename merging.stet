@@ -46,16 +46,3 @@ pub spec fn has_label_from(range: Mark, marks: [Mark]) -> Bool {
 
   any mark in marks { is_inside(mark, range) and mark.label == range.label }
 }
-
-pub proof fn stays_unbroken(start: Int, end: Int, mark: Mark, marks: [Mark]) {
-  require marks.has(mark)
-  claim is_unbroken(mark.start, mark.end, marks)
-  claim if is_unbroken(start, end, marks) and mark.start < end {
-    is_unbroken(start, max(end, mark.end), marks)
-  }
-}
-
-pub proof fn stays_made_of(range: Mark, marks: [Mark], more: [Mark]) {
-  require every mark in marks { more.has(mark) }
-  claim if is_made_of(range, marks) { is_made_of(range, more) }
-}

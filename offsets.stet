@@ -143,20 +143,7 @@ spec fn shift_before(replacement: Replacement?, otherwise: Int) -> Int {
   if replacement is some(it) { it.new_span.start - it.old_span.start } else { otherwise }
 }
 
-internal proof fn OffsetMap.follows_kept(self, before: Outlet, outlet: Outlet) {
-  require @follows(before), outlet.sent.size == before.sent.size + 1
-  require before.sent.is_prefix_of(outlet.sent), is_slice(outlet.sent[before.sent.size])
-  claim @follows(outlet)
-
-  prove outlet.sent[..before.sent.size] == before.sent
-  prove is_kept_before(
-    @replacements,
-    @replacements.size,
-    @new_span.start - @old_span.start,
-    outlet.sent[before.sent.size],
-  )
-}
-
+// A map that gains the replacement for a label that has just come out still has every piece.
 internal proof fn OffsetMap.follows_label(
   self,
   old_map: OffsetMap,
@@ -174,7 +161,6 @@ internal proof fn OffsetMap.follows_label(
   claim @follows(outlet)
 
   shift = @new_span.start - @old_span.start
-  prove outlet.sent[..before.sent.size] == before.sent
   prove every piece in before.sent {
     every next in 0..=old_map.replacements.size {
       if is_kept_before(old_map.replacements, next, shift, piece) {
@@ -182,14 +168,6 @@ internal proof fn OffsetMap.follows_label(
       }
     }
   }
-
-  prove every piece in before.sent {
-    if has_piece(old_map.replacements, shift, piece) { has_piece(@replacements, shift, piece) }
-  }
-}
-
-spec fn is_slice(piece: Sent) -> Bool {
-  piece.label is none and piece.bytes.size == piece.end - piece.start
 }
 
 // Looking up a byte of a piece, on either side, leads to that piece on the other.
@@ -205,6 +183,4 @@ internal proof fn OffsetMap.finds(self, outlet: Outlet, piece: Sent, from: Size,
       and describes(found, piece)
       and if 0 <= to - piece.new_start < piece.bytes.size { @to_old(to) == :replaced(found) }
   }
-
-  prove has_piece(@replacements, @new_span.start - @old_span.start, piece)
 }

@@ -26,13 +26,6 @@ internal proof fn Buffer.never_loses_an_unmarked_byte(self, offset: Size) {
   prove not merging.is_crossed(offset + 1, @marks.pushed)
 
   @outlet.leaves_no_gap(@outlet.sent.size, offset)
-  prove every piece in @outlet.sent {
-    rules.is_right(piece, @ring.document, @marks.pushed, @labels)
-  }
-
-  prove every piece in @outlet.sent {
-    if piece.start <= offset < piece.end { piece.label is none }
-  }
 }
 
 internal proof fn Buffer.never_repeats_or_reorders(self, earlier: Size, later: Size) {
@@ -48,16 +41,12 @@ internal proof fn Buffer.never_understates_a_mark(self, piece: Sent, mark: Mark)
   require piece.start < mark.end, mark.start < piece.end
   claim piece.start <= mark.start and mark.end <= piece.end
   claim piece.label is some(label) and @labels.priority(label.index) >= @labels.priority(mark.label)
-
-  prove rules.is_right(piece, @ring.document, @marks.pushed, @labels)
 }
 
 // Only a mark that goes on past the bytes that have left the ring can hold a piece back.
 internal proof fn Buffer.never_holds_a_piece_back(self) {
   require @is_done() or every mark in @marks.pushed { not mark.start < @released() < mark.end }
   claim @outlet.old_end() == @released()
-
-  prove not merging.is_crossed(@released(), @marks.pushed)
 }
 
 // `from` is an offset in the document, and `to` is one in the output.

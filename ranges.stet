@@ -1,7 +1,7 @@
 // Merges marks that come in order of their starts into ranges that don't overlap, and queues those.
 
 import ./labels { Labels }
-import ./merging { covers, has_label_from, is_inside, is_made_of, is_unbroken }
+import ./merging { covers, has_label_from, is_inside, is_made_of }
 import ./packing { Mark, Packed, mark_of, marks_of, unpack }
 
 // No mark overlaps this one.
@@ -54,7 +54,6 @@ pub fn Ranges.compact(edit self) {
   count = @all().size
   move_down(edit @slots, @first, count)
   (@first, @last) = (1, count)
-  prove every at in old @first..=old @last { (old @slots)[at] == @slots[at + 1 - old @first] }
 }
 
 // Moves `count` slots, beginning at `first`, to just after the blank one.
@@ -63,13 +62,7 @@ inline fn move_down(edit slots: [Mark], first: Size, count: Size) {
   claim slots[0] == (old slots)[0]
   claim every at in 1..=count { slots[at] == (old slots)[first + at - 1] }
 
-  for at in 0..count {
-    invariant slots[0] == (old slots)[0]
-    invariant every done in 1..=at { slots[done] == (old slots)[first + done - 1] }
-    invariant every later in 1 + at..slots.size { slots[later] == (old slots)[later] }
-
-    slots[1 + at] = slots[first + at]
-  }
+  for at in 0..count { slots[1 + at] = slots[first + at] }
 }
 
 pub fn Ranges.add(edit self, mark: Mark, labels: Labels) {
@@ -79,12 +72,8 @@ pub fn Ranges.add(edit self, mark: Mark, labels: Labels) {
   @rank_by(labels)
   @added = proof_only(@added + [mark])
   @floor = proof_only(mark.start)
-  prove every at in @first..=@last { is_made_of(@slots[at], @added) } by {
-    merging.stays_made_of(@slots[at], old @added, @added)
-  }
 
   range = @slots[@last]
-  proof merging.stays_unbroken(range.start, range.end, mark, @added)
   if mark.start < range.end {
     label = labels.winner(range.label, mark.label)
     @slots[@last] = Mark { start: range.start, end: max(range.end, mark.end), label }
@@ -105,9 +94,7 @@ pub fn Ranges.add_packed(edit self, marks: [Packed], base: Size, labels: Labels)
   @rank_by(labels)
   @added = proof_only(@added + batch)
   @floor = proof_only(batch[batch.size - 1].start)
-  prove every at in @first..=@last { is_made_of(@slots[at], @added) } by {
-    merging.stays_made_of(@slots[at], old @added, @added)
-  }
+  prove every at in @first..=@last { is_made_of(@slots[at], @added) }
 
   @slots.grow_to(@last + 1 + marks.size, blank)
   @joins.grow_to(marks.size, 0)
@@ -118,9 +105,6 @@ pub fn Ranges.add_packed(edit self, marks: [Packed], base: Size, labels: Labels)
   }
 
   prove every at in @first..=old @last { covers(@slots[at], (old @slots)[at], labels) }
-  prove every mark in old @added {
-    mark.end <= @dropped or is_covered(mark, @slots, @first, @last, labels)
-  }
 }
 
 // Notes for the proofs that there may be more labels than there were.
@@ -169,18 +153,13 @@ simd fn merge(
     invariant last <= at  // This is why the indexes below need no guards.
     invariant end == slots[last].end and slots[last].start <= end and are_apart(slots, 0, last)
     invariant at == marks.size or slots[last].start <= batch[at].start
-    invariant slots[0].start == seed.start
-      and slots[0].end >= seed.end
-      and slots[0].label == seed.label
-    invariant if marks.size > 0 and seed.end <= batch[0].start { slots[0].end == seed.end }
-    invariant every k in 1..=last {
-      batch[0].start <= slots[k].start <= batch[batch.size - 1].start
-    }
 
+    // A range only grows by a mark that overlaps it.
     invariant every k in 0..=last {
       if k > 0 or is_made_of(seed, added) { is_made_of(slots[k], added) }
     }
 
+    // Each mark either gave its range its label, or is among the joins for the next loop.
     invariant homes.size == at
     invariant every i, home in homes {
       0 <= home <= last
@@ -192,8 +171,6 @@ simd fn merge(
     invariant every k in 0..at - last { joins[k] + k < at and homes[joins[k] + k] == joins[k] }
 
     mark = unpack(packed, base)
-    prove mark == batch[at]
-    proof merging.stays_unbroken(slots[last].start, end, mark, added)
     slots[last + 1].start = mark.start
     slots[last + 1].label = mark.label
     joins[at - last] = last
@@ -203,15 +180,15 @@ simd fn merge(
     spec homes = homes + [last]
   }
 
-  spec plain = slots
+  spec unranked = slots
 
   // Each mark before the one that joined either began a range, or was an earlier join.
   for earlier, range in joins[..marks.size - last] {
     invariant every k in 0..=last {
-      slots[k].start == plain[k].start
-        and slots[k].end == plain[k].end
-        and labels.outranks(slots[k].label, plain[k].label)
-        and if has_label_from(plain[k], added) { has_label_from(slots[k], added) }
+      slots[k].start == unranked[k].start
+        and slots[k].end == unranked[k].end
+        and labels.outranks(slots[k].label, unranked[k].label)
+        and if has_label_from(unranked[k], added) { has_label_from(slots[k], added) }
     }
 
     invariant every k in 0..earlier {

@@ -173,9 +173,7 @@ pub fn Buffer.add_label(edit self, text: [u8], priority: Int) -> Label {
   claim @labels.has_text(result, text) and @labels.priority(result.index) == priority
   claim not (old @labels).has(result) and result.stamp == stamp_of(@id, text, priority)
 
-  label = @labels.add(text, priority, stamp_of(@id, text, priority))
-  proof rules.after_label(@outlet.sent, @ring.document, @marks.pushed, old @labels, @labels)
-  label
+  @labels.add(text, priority, stamp_of(@id, text, priority))
 }
 
 // Copies in as many of the bytes as fit.
@@ -195,7 +193,6 @@ pub fn Buffer.write(edit self, bytes: [u8]) -> Written fails Refusal {
 
   @check_input()
   accepted = @ring.write(bytes)
-  proof rules.after_input(@outlet.sent, old @ring.document, @marks.pushed, @labels, @ring.document)
   if accepted == bytes.size { :all } else { :stopped(Full { accepted, holdup: @oldest_holdup() }) }
 }
 

@@ -21,10 +21,10 @@ fn Buffer.release_batch<E>(edit self, cleared: Size, emit: fn(Piece) fails E) fa
   var at = start, count: Size = 0
   {
     for done, range in ready[..ready.size - 1] {
+      // The ring and the queue lag behind the output, by the first `count` ranges.
       invariant count == done and at == if count == 0 { start } else { ready[count - 1].end }
       invariant @outlet.old_end() == at and @map.follows(@outlet)
       invariant (old @outlet.sent).is_prefix_of(@outlet.sent)
-      invariant are_right(@outlet.sent, @ring.document, @marks.pushed, @labels)
 
       if range.start > at {
         proof @marks.gap_is_unmarked(count, at, range.start)
@@ -108,9 +108,7 @@ inline fn emit_kept<E>(
   claim (old outlet.sent).is_prefix_of(outlet.sent)
   claim outlet.old_end() == if succeeds { end } else { start }
 
-  prove bytes == ring.document[start..end]
   outlet.send(Piece { bytes, label: none }, proof_only(end), emit)
-  proof map.follows_kept(old outlet, outlet)
 }
 
 // This is the only way out for a label.

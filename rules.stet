@@ -39,23 +39,4 @@ pub proof fn after_input(
 pub proof fn after_mark(sent: [Sent], document: [u8], marks: [Mark], labels: Labels, mark: Mark) {
   require are_right(sent, document, marks, labels), every piece in sent { piece.end <= mark.start }
   claim are_right(sent, document, marks + [mark], labels)
-
-  prove every range: Mark {
-    if is_merged(range, marks, labels) and range.end <= mark.start {
-      is_merged(range, marks + [mark], labels)
-    }
-  } by {
-    merging.stays_made_of(range, marks, marks + [mark])
-  }
-}
-
-pub proof fn after_label(
-  sent: [Sent],
-  document: [u8],
-  marks: [Mark],
-  labels: Labels,
-  more: Labels,
-) {
-  require are_right(sent, document, marks, labels), more.extends(labels)
-  claim are_right(sent, document, marks, more)
 }

@@ -102,7 +102,6 @@ fn Waiting.take_unpacked(edit self, open: Size, limit: Size, edit ranges: Ranges
     marks.sort_by_int(mark => mark.start)
     spec before = self
     for at, mark in marks {
-      invariant @has_only_taken(before)
       invariant @can_feed(ranges, labels) and ranges.floor <= limit
       invariant at == marks.size or ranges.floor <= marks[at].start
       invariant every each: Mark {
@@ -218,11 +217,7 @@ inline fn push_marks(edit strays: Heap<Mark>, marks: [Mark]) {
   proved require is_heap(strays.items(), is_earlier)
   claim has_gained(strays, old strays, marks)
 
-  for at, mark in marks {
-    invariant has_gained(strays, old strays, marks[..at])
-
-    strays.push(mark, is_earlier)
-  }
+  for mark in marks { strays.push(mark, is_earlier) }
 }
 
 inline fn push_packed(edit strays: Heap<Mark>, marks: [Packed], base: Size) {
@@ -243,10 +238,12 @@ fn is_earlier(a: Mark, b: Mark) -> Bool { a.start < b.start }
 // How far after `settled` a mark can start, wherever that is in its block.
 pub spec fn Waiting.capacity(self) -> Int { (@blocks.size - 1) * block_size }
 
+// Whether the mark is waiting, in any block.
 pub spec fn Waiting.has(self, mark: Mark) -> Bool {
   @is_open(mark) or any at, block in @blocks { at != @open() and block.has(mark, @base_of(at)) }
 }
 
+// Whether it's waiting in the open block, in any form.
 spec fn Waiting.is_open(self, mark: Mark) -> Bool {
   @is_packed(mark) or @open_block().unpacked.has(mark) or @strays.items().has(mark)
 }
@@ -255,6 +252,7 @@ spec fn Waiting.is_packed(self, mark: Mark) -> Bool {
   is_among(mark, @open_block().packed, @taken, @base())
 }
 
+// The open block's place in the circle.
 spec fn Waiting.open(self) -> Int { @settled / block_size - @first_block }
 
 spec fn Waiting.open_block(self) -> Block { @blocks.get(@open()) else Block {} }
