@@ -21,7 +21,8 @@
 7. The buffer itself never stalls: whatever everyone has cleared can leave, even in the middle of a
    mark that is longer than the ring.
 8. Untouched text is never copied on its way out: a released slice is the ring's own memory.
-9. A buffer never acts on a checker or a label of a buffer that has another id.
+9. A buffer never acts on a checker or a label that lacks its stamp, and two ids are enough to tell
+   apart buffers that are set up alike.
 
 ## Other rules
 - A mark behind its checker's own cursor is refused even if those bytes are still in the ring, so

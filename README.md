@@ -89,7 +89,7 @@ at a time, so neither their order nor the number of checkers matters much. The b
 buffer alone on one core. Build them as you would the demo. These are from our test machine.
 
 bench/mail.stet streams 16 GiB of mail and account tables through a 4 MiB ring, past eight checkers
-whose marks become 91 million labels. It takes 2.4 s and 20 MiB, of which 14 are the map of 64 MiB
+whose marks become 91 million labels. It takes 2.7 s and 20 MiB, of which 14 are the map of 64 MiB
 of the export.
 
 bench/main.stet has four checkers that lag by up to three quarters of the ring:
@@ -103,26 +103,52 @@ bench/unusual.stet has loads that miss the fast paths. The slowest habit is to r
 line while all the checkers keep up, which makes a mark cost about four times as much.
 
 ## What's proved
-These hold for calls that return.
-- A slice that's released has been cleared by every checker.
+These hold after any calls that return or fail, with any number of checkers at any pace. For the
+proofs only, a buffer remembers the whole document, every mark and every piece that has come out.
+promises.stet states the main results, and is the file to read first.
+
+**What comes out**
+- **No marked byte is ever released,** and no byte is released before every checker has cleared it.
+- Each unmarked byte that has left the ring has come out unchanged, once and in order, even if `emit`
+  failed along the way.
+- Marks that overlap, even through other marks, come out as one label, which hides just their bytes.
+  Marks that only touch stay apart. The text is that of their highest label, as `add_label` was given
+  it, and a tie goes to the label that was added first.
+- `to_new` and `to_old` lead from each byte that a map covers to the same byte on the other side, or
+  to its replacement, which has the spans and the label of the piece that came out. `take_map` hands
+  the map over as it is, and the next one begins where it ends.
+- `release` gives `emit` those pieces and nothing else.
+- `release` ends if `emit` does. If it succeeds, the ring holds nothing that everyone has cleared,
+  and a label is only still waiting if one of its marks goes on past that.
+
+**What goes in**
+- The document gains exactly the bytes that `write` took, which are as many as fit.
 - A mark is accepted exactly when it's a range that isn't empty, has been written, and starts at or
-  after its checker's cursor.
-- A byte doesn't change while it's held. A view or a released slice has the bytes that `write` was
-  given for its offsets, and a view is as long as the window promises.
-- `write` takes exactly as much as fits, and `fill` reports a full ring exactly when it is. A checker
-  that's named is at the oldest byte, and the output is named only if no checker is.
-- After a `release` that succeeds, the ring holds nothing that everyone has cleared.
-- Of two labels, the one chosen has the higher priority, or ties and was added first.
-- A kept byte that's mapped one way and then the other leads back to itself.
+  after its checker's cursor. A `mark` or an `advance` that's refused changes nothing.
+- A byte doesn't change while it's held. A view has the document's bytes for its offsets, is as long
+  as the window promises, and allocates nothing.
+- `fill` reports a full ring exactly when it is. The checker that's named is the first of those at
+  the oldest byte, and the output is named only if no checker is there.
+- No call takes a checker or a label without its own buffer's stamp, and buffers that differ only in
+  their ids give different stamps.
+
+**Where the proofs stop**
+- They don't rule out a panic. Indexes, sums and stamps are checked at run time.
+- `release` and `fill` are proved for the closures in proved.stet. Those are a sink that may fail at
+  any piece, and a reader that may write anything, miscount or fail. That the document gains a
+  reader's own bytes is proved for one that copies them in and counts them rightly.
+- They assume the claims of Stet's own sorts and heap.
+- They don't say that a checker reads what it clears, or finds what it should.
+- Buffers that have the same id and are set up alike have the same stamps. Those that are set up
+  differently could match by chance, about once in four billion times.
 
 ## What's only tested
-**That no marked byte is released is only tested.** It rests on the queue in marks.stet never losing
-a mark or passing one over. The claims that say so, there and on `mark` and `release`, are `tested`.
+- **That a released slice isn't a copy.** tests/copies.tests counts the bytes that are allocated.
+- **That proper calls never panic,** and that another buffer's checker or label does
+  (tests/foreign.tests).
+- That hidden bytes are zeroed, where kept text is cut into slices, which `Refusal` a call gets, and
+  that `replacements` has no entry besides those that lookups find.
 
-So are these: that no unmarked byte is lost, hidden or repeated, which marks are merged and when
-their label comes out, that the map matches the output, that hidden bytes are zeroed, and that the
-ring holds what `fill`'s reader put there. All are compared with plain versions on generated runs
-(tests/model.tests and tests/stream.tests), and a script streams 5 GiB and checks every byte of the
+tests/model.tests and tests/stream.tests compare the package with plain versions on generated runs,
+which have refused calls and up to 256 checkers. A script streams 5 GiB and checks every byte of the
 output (test/large.stet).
-
-Indexes and sums are checked at run time.
