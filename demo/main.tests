@@ -23,3 +23,8 @@ test "it stops before a word that's too long to check" {
 }
 
 test "it refuses an empty name" { expect run([""], FakeStdin.new(letter)) == (2, "") }
+
+test "it hides all of an address that has an apostrophe or an accent" {
+  address = each("mary.o'brien@x.org", "josé.garcía@x.org", "ann@münchen-kanzlei.de", "r&d@x.org")
+  expect run([], FakeStdin.new("to {address} today")) == (0, "to [EMAIL] today")
+}
