@@ -28,3 +28,23 @@ test "it hides all of an address that has an apostrophe or an accent" {
   address = each("mary.o'brien@x.org", "josé.garcía@x.org", "ann@münchen-kanzlei.de", "r&d@x.org")
   expect run([], FakeStdin.new("to {address} today")) == (0, "to [EMAIL] today")
 }
+
+// Mail's standards (RFC 5322 and 6532) allow any character in an unquoted address but these, spaces
+// and controls. The bar is allowed too, but the demo takes it for the edge of a table's column.
+const delimiters = `"(),:;<>[\]|`
+
+fn address_part(chars: [Char]) -> Text {
+  allowed =
+    chars.filter(c => Int(c) > 127 or (32 < Int(c) < 127 and not delimiters.has(u8(Int(c)))))
+  allowed.first_items(30).map(c => "{c}").join("")
+}
+
+test "it hides all of any address, and only that" (left: [Char], right: [Char], cut: u8, pick: u8) {
+  edges = " \t\r\n{delimiters}"
+  edge = Char(edges[Int(pick) % edges.size])
+  input = concat(["to{edge}a{address_part(left)}@x{address_part(right)}{edge}today"])
+  at = Int(cut) % input.size
+  var stdin = FakeStdin.new(input[..at])
+  stdin.after(1s, input[at..])
+  expect run([], stdin) == (0, "to{edge}[EMAIL]{edge}today")
+}
