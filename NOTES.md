@@ -33,4 +33,8 @@
 - Hidden bytes are zeroed as they leave, so the space that `fill` offers never shows them.
 - The buffer knows nothing of encodings. A mark or a slice can end inside a UTF-8 character, and the
   text of a label isn't checked.
-- The demo stops with an error at a word of 4,096 bytes or more, since it can't check one.
+- The demo hides each whole word that has an @. A word ends at an ASCII space or control, or at one
+  of `"(),:;<>[\]|`. So other punctuation beside an address is hidden with it, and in text that has
+  no spaces, such as Chinese, a whole paragraph can be.
+- The demo stops with an error at such a word, or a number, of 4,096 bytes or more, since it can't
+  hold one in its window. Other words can have any length.

@@ -8,8 +8,9 @@ import system { Stdin, Stdout }
 const capacity = 1 << 20
 const window = 4096
 
-const digits = ascii_set("0123456789")
-const address_bytes = ascii_set_where(c => c.is_letter() or c.is_digit() or "._%+-@".has(c))
+// Mail allows a bar in an address too, but in an export that's the edge of a column.
+const address_ascii = ascii_set_where(c => c.is_letter() or c.is_digit() or address_signs.has(c))
+const address_signs = "@.!#$%&'*+-/=?^_`\{}~"
 
 // A checker can't judge something that doesn't fit in its window, and mustn't wave it through.
 data TooLong { offset: Size }
@@ -46,8 +47,8 @@ fn main() -> u8 {
     }
 
     apply(edit buffer, client_checker, client, view => find_names(view, clients))
-    apply(edit buffer, email_checker, email, view => find_words(view, address_bytes, is_address))
-    apply(edit buffer, account_checker, account, view => find_words(view, digits, is_account))
+    apply(edit buffer, email_checker, email, view => find_words(view, is_address_byte, is_address))
+    apply(edit buffer, account_checker, account, view => find_words(view, u8.is_digit, is_account))
 
     buffer.release(piece => Stdout.write(piece.bytes))
     hidden += buffer.take_map().replacements.size
@@ -97,24 +98,31 @@ fn find_names(view: View, names: [Text]) -> Findings {
   Findings { hide, cleared: view.start + size }
 }
 
-// Tests each run of bytes from `set`, and holds back one that may go on after the view.
-fn find_words(view: View, set: AsciiSet, is_secret: fn([u8]) -> Bool) -> Findings {
+// Tests each word, and holds back one that may go on after the view. Of a long one that isn't
+// secret so far, it holds back just enough to see that it's too long, should it turn out to be.
+fn find_words(view: View, is_in_word: fn(u8) -> Bool, is_secret: fn([u8]) -> Bool) -> Findings {
   var hide = List<Found>(), at = 0
-  while view.bytes[at..].find_in(set) is some(distance) {
+  while view.bytes[at..].find_where(is_in_word) is some(distance) {
     start = at + distance
-    at = view.bytes.skip(start, set)
-    if at - start >= window { fail TooLong { offset: view.start + start } }
+    rest = view.bytes[start..]
+    word = rest[..rest.find_where(byte => not is_in_word(byte)) else rest.size]
+    at = start + word.size
+    is_hidden = is_secret(word)
+    if is_hidden and word.size >= window { fail TooLong { offset: view.start + start } }
     if at == view.bytes.size and not view.is_last {
-      return Findings { hide, cleared: view.start + start }
+      return Findings { hide, cleared: view.start + max(start, at - (window - 1)) }
     }
 
-    if is_secret(view.bytes[start..at]) {
+    if is_hidden {
       hide.push(Found { start: view.start + start, end: view.start + at })
     }
   }
 
   Findings { hide, cleared: view.start + view.bytes.size }
 }
+
+// Any byte outside ASCII may be part of a letter, whatever the encoding.
+fn is_address_byte(byte: u8) -> Bool { byte > 127 or address_ascii.has(byte) }
 
 fn is_address(word: [u8]) -> Bool { word.has('@') }
 

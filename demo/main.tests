@@ -22,6 +22,25 @@ test "it stops before a word that's too long to check" {
   expect run([], FakeStdin.new("{"a".repeat(window)}@x.org")) == (1, "")
 }
 
+test "it stops at an address or a number that's too long, wherever the input is cut" {
+  word = each("{"a".repeat(window - 1)}@", "@{"a".repeat(window - 1)}", "1".repeat(window))
+  cut = each(1, 2, window - 2, window - 1)
+  var stdin = FakeStdin.new(word[..cut])
+  stdin.after(1s, word[cut..])
+  expect run([], stdin) == (1, "")
+}
+
+test "the end of a long word is held back, in case an @ follows" {
+  var stdin = FakeStdin.new("a".repeat(window + 9))
+  stdin.after(1s, "@x.org")
+  expect run([], stdin) == (1, "a".repeat(10))
+}
+
+test "a word with nothing to hide passes, even if it's longer than the ring" {
+  word = each("机密文件。", "QUJD/+8=").repeat(capacity / 7)
+  expect run([], FakeStdin.new("{word} ann@x.org")) == (0, "{word} [EMAIL]")
+}
+
 test "it refuses an empty name" { expect run([""], FakeStdin.new(letter)) == (2, "") }
 
 test "it hides all of an address that has an apostrophe or an accent" {
