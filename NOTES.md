@@ -33,6 +33,7 @@
 - Hidden bytes are zeroed as they leave, so the space that `fill` offers never shows them.
 - The buffer knows nothing of encodings. A mark or a slice can end inside a UTF-8 character, and the
   text of a label isn't checked.
+- The demo matches a client's name byte for byte, so its case and encoding have to be the export's.
 - The demo hides each whole word that has an @. A word ends at an ASCII space or control, or at one
   of `"(),:;<>[\]|`. So other punctuation beside an address is hidden with it, and in text that has
   no spaces, such as Chinese, a whole paragraph can be.

@@ -25,7 +25,7 @@ data Found { start: Size, end: Size }
 data Findings { hide: List<Found>, cleared: Size }
 
 fn main() -> u8 {
-  clients = Env.args().map(name => "{name}")
+  clients = Env.args().map(name => name.exact_bytes())
   if clients.any(name => not 1 <= name.size <= window) {
     Log.line("a client's name has to be from 1 to {window} bytes long")
     return 2
@@ -82,7 +82,7 @@ fn apply(
 
 // Finds each name, and holds back enough for one that's cut off by the end of the view. A name in
 // that part is marked again on the next turn, which does no harm.
-fn find_names(view: View, names: [Text]) -> Findings {
+fn find_names(view: View, names: [List<u8>]) -> Findings {
   var hide = List<Found>(), held = 0
   for name in names {
     held = max(held, name.size - 1)
