@@ -55,3 +55,10 @@ test "it holds what a plain list would" (capacity: Capacity, pick: u8, steps: Li
     }
   }
 }
+
+test "a hidden name isn't left in the mirror" {
+  var ring = Ring.new(8, window: 8)
+  _ = ring.write("Ann Lee")
+  ring.erase_before(7)
+  expect ring.bytes.all(byte => byte == 0)
+}
