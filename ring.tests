@@ -62,3 +62,34 @@ test "a hidden name isn't left in the mirror" {
   ring.erase_before(7)
   expect ring.bytes.all(byte => byte == 0)
 }
+
+type Move = write(u8) | keep(u8) | hide(u8) | hide_every_other(u8)
+
+// No two bytes of the document are alike, so a copy of one would be found wherever it was.
+test "no hidden byte is left anywhere in memory" (capacity: Capacity, pick: u8, moves: List<Move>) {
+  document = List.filled_by(255, offset => u8(offset + 1))
+  var ring = Ring.new(capacity, window: 1 + Int(pick) % capacity), hidden = List<u8>()
+  for move in moves {
+    (start, held) = (ring.start, ring.end - ring.start)
+    match move {
+      :write(count) => { _ = ring.write(document[ring.end..].first_items(count % 10)) }
+      :keep(count) => ring.drop_before(start + Int(count) % (held + 1))
+      :hide(count) => {
+        ring.erase_before(start + Int(count) % (held + 1))
+        hidden.extend(document[start..ring.start])
+      }
+      :hide_every_other(count) => {
+        size = Int(count) % (ring.oldest(ring.end).size + 1)
+        marks = List.filled_by(size / 2, i => {
+          Mark { start: start + 2 * i + 1, end: start + 2 * i + 2, label: 0 }
+        })
+
+        ring.erase_ranges_before(start + size, marks)
+        for mark in marks { hidden.push(document[mark.start]) }
+      }
+    }
+
+    expect ring.bytes.filter(byte => hidden.has(byte)) == []
+    for offset in ring.start..ring.end { expect document[offset..].starts_with(ring.view(offset)) }
+  }
+}
