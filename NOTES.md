@@ -30,7 +30,8 @@
 - If several checkers are equally far behind, the one that was added first is named.
 - A hidden range enters the map when its label comes out. Until then its offsets find nothing, even
   if some of its bytes have left the ring.
-- Hidden bytes are zeroed as they leave, so the space that `fill` offers never shows them.
+- Hidden bytes are zeroed as they leave, in the mirror too, so the space that `fill` offers never
+  shows them. Those that are still held when a buffer is dropped aren't zeroed.
 - The buffer knows nothing of encodings. A mark or a slice can end inside a UTF-8 character, and the
   text of a label isn't checked.
 - The demo matches a client's name byte for byte, so its case and encoding have to be the export's.

@@ -83,7 +83,7 @@ pub fn Ring.drop_before(edit self, offset: Size) {
   (@head, @start) = (@index_of(offset), offset)
 }
 
-// Frees the bytes before `offset`, and zeroes them so that `space` never shows them.
+// Frees the bytes before `offset`, and zeroes them, in the mirror too.
 pub fn Ring.erase_before(edit self, offset: Size) {
   require @start <= offset <= @end
   claim @start == offset and @end == old @end and @continues(old self)
@@ -92,7 +92,11 @@ pub fn Ring.erase_before(edit self, offset: Size) {
   @drop_before(offset)
   before_seam = min(count, @capacity - at)
   @bytes[at..at + before_seam].fill(0)
-  if before_seam < count { @bytes[..count - before_seam].fill(0) }
+  zero_mirror(edit @bytes[@capacity..], at, before_seam)
+  if before_seam < count {
+    @bytes[..count - before_seam].fill(0)
+    zero_mirror(edit @bytes[@capacity..], 0, count - before_seam)
+  }
 }
 
 // Frees the bytes before `offset`, which isn't past the seam, and zeroes those in `hidden`.
@@ -104,6 +108,12 @@ pub fn Ring.erase_ranges_before(edit self, offset: Size, hidden: [Mark]) {
   if at + (offset - start) > @capacity { panic("the ranges cross the seam") }
   @drop_before(offset)
   zero_ranges(edit @bytes[at..at + (offset - start)], start, hidden)
+  zero_mirror(edit @bytes[@capacity..], at, offset - start)
+}
+
+// Zeroes whatever the mirror has of the `count` bytes from the ring's index `at` on.
+inline fn zero_mirror(edit mirror: [u8], at: Size, count: Size) {
+  if at < mirror.size { mirror[at..min(at + count, mirror.size)].fill(0) }
 }
 
 // `bytes` is the document from the offset `start` on.
