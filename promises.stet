@@ -49,6 +49,11 @@ internal proof fn Buffer.never_holds_a_piece_back(self) {
   claim @outlet.old_end() == @released()
 }
 
+// A caller that stops at `is_done` has had all of the output.
+internal proof fn Buffer.is_never_done_early(self) {
+  claim @is_done() == (@has_input_ended and @outlet.old_end() == @ring.document.size)
+}
+
 // `from` is an offset in the document, and `to` is one in the output.
 internal proof fn Buffer.never_maps_wrongly(self, piece: Sent, from: Size, to: Size) {
   require @outlet.sent.has(piece), @map.old_span.start <= from, piece.start <= from < piece.end

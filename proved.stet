@@ -26,6 +26,10 @@ pub fn fill_from_any_source(edit buffer: Buffer) -> Filled {
 
 // The document gains just what a reader says that it put there, whatever it did with the rest.
 pub fn fill_with(edit buffer: Buffer, bytes: [u8]) -> Filled {
+  claim succeeds == (old buffer).takes_input()
+
+  // Callers take a count of 0 for the end of their input, so the reader has to be given some space.
+  claim if succeeds and result is :added(0) { bytes.is_empty() }
   claim if succeeds and result is :added(count) {
     count <= bytes.size and buffer.document() == (old buffer).document() + bytes[..count]
   } else {

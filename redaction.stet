@@ -56,6 +56,9 @@ pub unique type Buffer {
   }
   claim every pub method { (old @ring.document).is_prefix_of(@ring.document) }
   claim every pub method except [release] { @ring.start == old @ring.start }
+  // The document only grows by the caller's input, and only ends when the caller says so.
+  claim every pub method except [write, fill] { @ring.end == old @ring.end }
+  claim every pub method except [end_input] { @has_input_ended == old @has_input_ended }
   // Only `advance` clears a byte, and no checker is ever dropped.
   claim every pub method except [advance] { @cursors.starts_with(old @cursors) }
 
@@ -144,7 +147,9 @@ pub fn Buffer.new(capacity: Int, window: Int, id: u32 = 0) -> Buffer fails Refus
     result.ring.capacity == capacity and result.ring.window() == window
   }
 
-  claim if succeeds { result.id == id and result.written() == 0 }
+  claim if succeeds {
+    result.id == id and result.written() == 0 and not result.has_input_ended
+  }
 
   if not 1 <= window <= capacity { fail :bad_window }
   Buffer { id, ring: Ring.new(capacity, window), marks: MarkQueue.new(capacity) }
@@ -180,7 +185,7 @@ pub fn Buffer.add_label(edit self, text: [u8], priority: Int) -> Label {
 pub fn Buffer.write(edit self, bytes: [u8]) -> Written fails Refusal {
   spec fitting = min(bytes.size, old (@ring.capacity - (@ring.end - @ring.start)))
 
-  claim fails == (@cursors.is_empty() or @has_input_ended)
+  claim succeeds == (old self).takes_input()
   claim @written() == (old self).written() + if succeeds { fitting } else { 0 }
   claim if succeeds { @ring.shows((old self).written(), bytes[..fitting]) }
   claim @ring.document == old @ring.document + bytes[..if succeeds { fitting } else { 0 }]
@@ -199,6 +204,7 @@ pub fn Buffer.write(edit self, bytes: [u8]) -> Written fails Refusal {
 // Lets `read` put input straight into the ring, which saves the copy that `write` makes. It's given
 // some free space, which is never empty, and returns how many bytes it put at the start of that.
 pub fn Buffer.fill<E>(edit self, read: fn(edit [u8]) -> Int fails E) -> Filled fails Refusal | E {
+  claim if succeeds { (old self).takes_input() }
   claim if succeeds { (result is :full(_)) == ((old self).ring.room() == 0) }
   claim if succeeds and result is :full(holdup) { @is_held_up_by(holdup) }
   claim @written() == (old self).written() + if succeeds and result is :added(n) { n } else { 0 }
@@ -213,7 +219,11 @@ pub fn Buffer.fill<E>(edit self, read: fn(edit [u8]) -> Int fails E) -> Filled f
 }
 
 // Says that the document ends here. Its last bytes still have to be cleared and released.
-pub fn Buffer.end_input(edit self) { @has_input_ended = true }
+pub fn Buffer.end_input(edit self) {
+  claim @has_input_ended
+
+  @has_input_ended = true
+}
 
 // Says what is stopping the input, or returns none if the ring has room.
 pub fn Buffer.holdup(self) -> Holdup? {
@@ -378,6 +388,8 @@ fn Buffer.oldest_holdup(self) -> Holdup {
 
 // Every byte that has come in.
 internal spec fn Buffer.document(self) -> [u8] { @ring.document }
+
+internal spec fn Buffer.takes_input(self) -> Bool { @cursors.size > 0 and not @has_input_ended }
 
 // A checker that's named is the first of the slowest, and the oldest byte is waiting for it. The
 // output is only named if no checker is at fault.
