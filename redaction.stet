@@ -59,6 +59,8 @@ pub unique type Buffer {
   // The document only grows by the caller's input, and only ends when the caller says so.
   claim every pub method except [write, fill] { @ring.end == old @ring.end }
   claim every pub method except [end_input] { @has_input_ended == old @has_input_ended }
+  // No part of the map is dropped, since only `take_map` begins a new one.
+  claim every pub method except [take_map] { @map.old_span.start == old @map.old_span.start }
   // Only `advance` clears a byte, and no checker is ever dropped.
   claim every pub method except [advance] { @cursors.starts_with(old @cursors) }
 
@@ -150,6 +152,8 @@ pub fn Buffer.new(capacity: Int, window: Int, id: u32 = 0) -> Buffer fails Refus
   claim if succeeds {
     result.id == id and result.written() == 0 and not result.has_input_ended
   }
+
+  claim if succeeds { result.map.old_span.start == 0 }
 
   if not 1 <= window <= capacity { fail :bad_window }
   Buffer { id, ring: Ring.new(capacity, window), marks: MarkQueue.new(capacity) }
