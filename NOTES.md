@@ -5,10 +5,14 @@
   these stay two, each with its own label. The output then shows how many there were.
 - **Who is named when the ring is full of bytes that every checker has cleared?** No checker is at
   fault then, so the holdup is given as the output, which has yet to be taken.
-- **Should a buffer draw its own id?** Two buffers that have the same `id`, or none, and are set up
-  alike take each other's checkers and labels. Only a random id would stop that with no help from
-  the caller, but then no program that imports the package would build until it granted
-  `may use Random`. So for now the caller gives the id, and it's optional.
+- **Should a buffer's id be required, or drawn at random?** Two buffers that have the same `id`, or
+  none, take each other's checkers and labels wherever those match and were added in the same place.
+  So a call on the wrong buffer can clear, and release, a document that nobody has read. Requiring
+  the id would break callers that leave it out, and they could still repeat one. A random id closes
+  the gap, but then no importer would build until it granted `may use Random`. For now the caller
+  gives the id, and it's optional.
+- **How much around an @ should the demo hide?** It errs toward hiding too much (see below). Hiding
+  less would leave part of some real addresses showing.
 
 ## Rules that must always hold
 1. No byte is released before every checker has cleared it.
@@ -25,6 +29,8 @@
    apart buffers that are set up alike.
 
 ## Other rules
+- `Buffer.new` allocates the whole ring at once. A capacity that can't be allocated stops the
+  program, and isn't a `Refusal`.
 - A mark behind its checker's own cursor is refused even if those bytes are still in the ring, so
   that the answer doesn't depend on the other checkers' pace.
 - If several checkers are equally far behind, the one that was added first is named.

@@ -79,8 +79,9 @@ refused fails with a `Refusal`, and changes nothing.
   call `take_map()` now and then, and save or drop what it returns.
 - **Several buffers.** A `Checker` or a `Label` belongs to the buffer that made it, and another buffer
   panics at it. That goes by a 32-bit stamp, made from the buffer's `id` and the checker's name, or
-  the label's text and priority. **Two buffers that are set up alike are only told apart by their
-  ids,** so give each its own, such as its document's number. The id is 0 if it's left out.
+  the label's text and priority. **Buffers with the same id take each other's checkers and labels**
+  wherever those match and were added in the same place, however else the buffers differ. So give
+  each its own id, such as its document's number. The id is 0 if it's left out.
 - **Tasks.** A buffer has one owner and never waits. tests/pace.tests shares one among tasks.
 
 ## Speed
@@ -116,13 +117,17 @@ promises.stet states the main results, and is the file to read first.
   it, and a tie goes to the label that was added first.
 - `to_new` and `to_old` lead from each byte that a map covers to the same byte on the other side, or
   to its replacement, which has the spans and the label of the piece that came out. `take_map` hands
-  the map over as it is, and the next one begins where it ends.
+  the map over as it is, and the next one begins where it ends, so the maps leave out no piece.
 - `release` gives `emit` those pieces and nothing else.
 - `release` ends if `emit` does. If it succeeds, the ring holds nothing that everyone has cleared,
   and a label is only still waiting if one of its marks goes on past that.
+- `is_done` is true exactly when the input has ended and all of the output has come out.
 
 **What goes in**
-- The document gains exactly the bytes that `write` took, which are as many as fit.
+- The document gains exactly the bytes that `write` took, which are as many as fit. Only `write` and
+  `fill` add to it, and only `end_input` ends it.
+- Input is refused exactly when there's no checker or the input has ended, unless a reader fails or
+  miscounts. If the ring has room, a reader is given some.
 - A mark is accepted exactly when it's a range that isn't empty, has been written, and starts at or
   after its checker's cursor. A `mark` or an `advance` that's refused changes nothing.
 - A byte doesn't change while it's held. A view has the document's bytes for its offsets, is as long
@@ -135,12 +140,13 @@ promises.stet states the main results, and is the file to read first.
 **Where the proofs stop**
 - They don't rule out a panic. Indexes, sums and stamps are checked at run time.
 - `release` and `fill` are proved for the closures in proved.stet. Those are a sink that may fail at
-  any piece, and a reader that may write anything, miscount or fail. That the document gains a
-  reader's own bytes is proved for one that copies them in and counts them rightly.
+  any piece, and a reader that may write anything, miscount or fail. That a reader gets some
+  space, isn't refused, and has its own bytes added is proved for one that copies them in and counts
+  them rightly.
 - They assume the claims of Stet's own sorts and heap.
 - They don't say that a checker reads what it clears, or finds what it should.
-- Buffers that have the same id and are set up alike have the same stamps. Those that are set up
-  differently could match by chance, about once in four billion times.
+- They don't tell apart buffers that have the same id (see "Several buffers" above). With different
+  ids, two unlike checkers or labels could have one stamp by chance, about once in four billion.
 
 ## What's only tested
 - **That a released slice isn't a copy.** tests/copies.tests counts the bytes that are allocated.
@@ -148,6 +154,7 @@ promises.stet states the main results, and is the file to read first.
   (tests/foreign.tests).
 - That hidden bytes are zeroed, where kept text is cut into slices, which `Refusal` a call gets, and
   that `replacements` has no entry besides those that lookups find.
+- The demo's checkers. NOTES.md says what they hide.
 
 tests/model.tests and tests/stream.tests compare the package with plain versions on generated runs,
 which have refused calls and up to 256 checkers. A script streams 5 GiB and checks every byte of the

@@ -141,8 +141,8 @@ Refusal is Shown {
 // many are waiting, so make it more than any checker needs to see at once.
 //
 // Give each of a program's buffers an `id` of its own, such as its document's number. A buffer
-// panics at another's checker or label, but can't tell them from its own if the two have the same
-// id and were set up alike.
+// panics at another's checker or label, but if the two have the same id, it can't tell one from a
+// match of its own that was added in the same place.
 pub fn Buffer.new(capacity: Int, window: Int, id: u32 = 0) -> Buffer fails Refusal {
   claim succeeds == (1 <= window <= capacity)
   claim if succeeds {
