@@ -1,18 +1,12 @@
 # Notes
 
 ## Open questions
-- **Are two marks that only touch one redaction or two?** The spec merges marks that overlap, so
-  these stay two, each with its own label. The output then shows how many there were.
-- **Who is named when the ring is full of bytes that every checker has cleared?** No checker is at
-  fault then, so the holdup is given as the output, which has yet to be taken.
 - **Should a buffer's id be required, or drawn at random?** Two buffers that have the same `id`, or
   none, take each other's checkers and labels wherever those match and were added in the same place.
   So a call on the wrong buffer can clear, and release, a document that nobody has read. Requiring
   the id would break callers that leave it out, and they could still repeat one. A random id closes
   the gap, but then no importer would build until it granted `may use Random`. For now the caller
   gives the id, and it's optional.
-- **How much around an @ should the demo hide?** It errs toward hiding too much (see below). Hiding
-  less would leave part of some real addresses showing.
 
 ## Rules that must always hold
 1. No byte is released before every checker has cleared it.
@@ -33,7 +27,9 @@
   program, and isn't a `Refusal`.
 - A mark behind its checker's own cursor is refused even if those bytes are still in the ring, so
   that the answer doesn't depend on the other checkers' pace.
+- Marks that only touch stay two redactions, each with its own label.
 - If several checkers are equally far behind, the one that was added first is named.
+- A ring that's full of cleared bytes names the output as the holdup.
 - A hidden range enters the map when its label comes out. Until then its offsets find nothing, even
   if some of its bytes have left the ring.
 - Hidden bytes are zeroed as they leave, in the mirror too, so the space that `fill` offers never
@@ -41,8 +37,8 @@
 - The buffer knows nothing of encodings. A mark or a slice can end inside a UTF-8 character, and the
   text of a label isn't checked.
 - The demo matches a client's name byte for byte, so its case and encoding have to be the export's.
-- The demo hides each whole word that has an @. A word ends at an ASCII space or control, or at one
-  of `"(),:;<>[\]|`. So other punctuation beside an address is hidden with it, and in text that has
-  no spaces, such as Chinese, a whole paragraph can be.
+- The demo hides the whole word around an @, even where that's too much. A word ends at an ASCII
+  space or control, or at one of `"(),:;<>[\]|`. So other punctuation beside an address is hidden
+  with it, and in text that has no spaces, such as Chinese, a whole paragraph can be.
 - The demo stops with an error at such a word, or a number, of 4,096 bytes or more, since it can't
   hold one in its window. Other words can have any length.

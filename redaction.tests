@@ -39,6 +39,15 @@ test "a full ring stops the input and names the checker that holds it up" {
   expect "{try buffer.holdup()}" == "waiting for names at byte 3"
 }
 
+test "a ring that's full of cleared bytes names the output" {
+  var buffer = Buffer.new(4, window: 1, id: 1)
+  names = buffer.add_checker("names")
+  expect buffer.write("Ann ") == :all
+  expect "{try buffer.holdup()}" == "waiting for names at byte 0"
+  buffer.advance(names, 4)
+  expect "{try buffer.holdup()}" == "waiting for the output to be released"
+}
+
 test "a checker sees a whole window across the seam, and is told where the document ends" {
   var buffer = Buffer.new(8, window: 4)
   checker = buffer.add_checker("names")
@@ -121,6 +130,17 @@ test "a tie goes to the label that was added first" {
 
 test "marks that only touch keep their own labels" {
   expect redact([(1, 3, "A"), (3, 5, "C")]) == "0AC56789"
+}
+
+test "marks that only touch stay two redactions, even with the same label" {
+  var buffer = Buffer.new(16, window: 4, id: 1)
+  names = buffer.add_checker("names")
+  name = buffer.add_label("[NAME]", priority: 1)
+  _ = buffer.write("AnnLee")
+  buffer.mark(names, 0, 3, name)
+  buffer.mark(names, 3, 6, name)
+  buffer.advance(names, 6)
+  expect buffer.drain() == "[NAME][NAME]" and buffer.map.replacements.size == 2
 }
 
 test "a label waits while a slower checker could still outrank it" {

@@ -48,6 +48,11 @@ test "it hides all of an address that has an apostrophe or an accent" {
   expect run([], FakeStdin.new("to {address} today")) == (0, "to [EMAIL] today")
 }
 
+test "it hides the whole word around an @, even where that's too much" {
+  stdin = FakeStdin.new("Write to ann@x.org. 请联系bo@x.org谢谢 now")
+  expect run([], stdin) == (0, "Write to [EMAIL] [EMAIL] now")
+}
+
 // Mail's standards (RFC 5322 and 6532) allow any character in an unquoted address but these, spaces
 // and controls. The bar is allowed too, but the demo takes it for the edge of a table's column.
 const delimiters = `"(),:;<>[\]|`
