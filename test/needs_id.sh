@@ -26,3 +26,12 @@ expect_error() {
 
 build 'Buffer.new(16, window: 4, id: 1)' || fail "$(cat "$work/log")"
 expect_error 'Buffer.new(16, window: 4)' arg-count
+
+# An importer can't put a buffer together, or copy one, so it has to get one from a call.
+expect_error 'Buffer {}' private-field
+expect_error 'List.filled(2, Buffer.new(16, window: 4, id: 1))' unmet-trait
+
+# Every call that returns a buffer, including any that's added later, takes an id with no default.
+stet doc redaction.stet --quiet | grep -E '^(pub|export) .*fn .*\) -> .*\bBuffer\b' > "$work/calls" ||
+  fail "stet doc lists no call that returns a buffer"
+if grep -v '[( ]id: u32[,)]' "$work/calls"; then fail "that call doesn't require an id"; fi
