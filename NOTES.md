@@ -1,12 +1,7 @@
 # Notes
 
 ## Open questions
-- **Should a buffer's id be required, or drawn at random?** Two buffers that have the same `id`, or
-  none, take each other's checkers and labels wherever those match and were added in the same place.
-  So a call on the wrong buffer can clear, and release, a document that nobody has read. Requiring
-  the id would break callers that leave it out, and they could still repeat one. A random id closes
-  the gap, but then no importer would build until it granted `may use Random`. For now the caller
-  gives the id, and it's optional.
+None.
 
 ## Rules that must always hold
 1. No byte is released before every checker has cleared it.
@@ -19,8 +14,10 @@
 7. The buffer itself never stalls: whatever everyone has cleared can leave, even in the middle of a
    mark that is longer than the ring.
 8. Untouched text is never copied on its way out: a released slice is the ring's own memory.
-9. A buffer never acts on a checker or a label that lacks its stamp, and two ids are enough to tell
-   apart buffers that are set up alike.
+9. A buffer never acts on a checker or a label that lacks its stamp. So it never takes those of a
+   buffer with another id that's set up just like it.
+10. No buffer can be made without an id from its caller. The package draws nothing at random, so
+    importing it needs no grant.
 
 ## Other rules
 - `Buffer.new` allocates the whole ring at once. A capacity that can't be allocated stops the

@@ -10,7 +10,7 @@ Add it to your program with `stet add DIR firm/redaction`, where DIR is this fol
 import firm/redaction { Buffer }
 
 fn main() {
-  var buffer = Buffer.new(capacity: 16, window: 8, id: 1)  // Give each buffer its own id.
+  var buffer = Buffer.new(capacity: 16, window: 8, id: 1)  // Give every buffer a new id.
   names = buffer.add_checker("names")
   streets = buffer.add_checker("streets")
   name = buffer.add_label("[NAME]", priority: 1)
@@ -80,8 +80,10 @@ refused fails with a `Refusal`, and changes nothing.
 - **Several buffers.** A `Checker` or a `Label` belongs to the buffer that made it, and another buffer
   panics at it. That goes by a 32-bit stamp, made from the buffer's `id` and the checker's name, or
   the label's text and priority. **Buffers with the same id take each other's checkers and labels**
-  wherever those match and were added in the same place, however else the buffers differ. So give
-  each its own id, such as its document's number. The id is 0 if it's left out.
+  wherever those match and were added in the same place, however else the buffers differ. So give a
+  new id to every buffer that's made, such as a count of them. A document's number won't do, since
+  it repeats when a failed run is tried again, just when an old checker is likely to be at hand. The
+  id is required, can be anything from 0 to 4,294,967,295, and has no effect on the output or the map.
 - **Tasks.** A buffer has one owner and never waits. tests/pace.tests shares one among tasks.
 
 ## Speed
@@ -152,6 +154,7 @@ promises.stet states the main results, and is the file to read first.
 - **That a released slice isn't a copy.** tests/copies.tests counts the bytes that are allocated.
 - **That proper calls never panic,** and that another buffer's checker or label does
   (tests/foreign.tests).
+- **That a program doesn't build if it makes a buffer without an id** (test/needs_id.sh).
 - That hidden bytes are zeroed, where kept text is cut into slices, which `Refusal` a call gets, and
   that `replacements` has no entry besides those that lookups find.
 - The demo's checkers. NOTES.md says what they hide.

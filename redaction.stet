@@ -140,10 +140,11 @@ Refusal is Shown {
 // Makes a buffer that holds up to `capacity` bytes. A view shows at least `window` bytes if that
 // many are waiting, so make it more than any checker needs to see at once.
 //
-// Give each of a program's buffers an `id` of its own, such as its document's number. A buffer
-// panics at another's checker or label, but if the two have the same id, it can't tell one from a
-// match of its own that was added in the same place.
-pub fn Buffer.new(capacity: Int, window: Int, id: u32 = 0) -> Buffer fails Refusal {
+// Give a new `id` to every buffer that's made, such as a count of them, even when the same document
+// is tried again. A buffer panics at another's checker or label, but if the two have the same id,
+// it can't tell one from a match of its own that was added in the same place. Any id will do, and
+// it has no effect on the output or the map.
+pub fn Buffer.new(capacity: Int, window: Int, id: u32) -> Buffer fails Refusal {
   claim succeeds == (1 <= window <= capacity)
   claim if succeeds {
     result.ring.capacity == capacity and result.ring.window() == window

@@ -6,7 +6,7 @@ fn Buffer.drain(edit self) -> Text {
 }
 
 test "bytes wait for the slowest checker" {
-  var buffer = Buffer.new(16, window: 1)
+  var buffer = Buffer.new(16, window: 1, id: 1)
   fast = buffer.add_checker("fast")
   slow = buffer.add_checker("slow")
   expect buffer.write("dear sir") == :all
@@ -22,7 +22,7 @@ test "bytes wait for the slowest checker" {
 }
 
 test "a full ring stops the input and names the checker that holds it up" {
-  var buffer = Buffer.new(4, window: 1)
+  var buffer = Buffer.new(4, window: 1, id: 1)
   names = buffer.add_checker("names")
   accounts = buffer.add_checker("accounts")
   expect buffer.write("abc") == :all and buffer.holdup() is none
@@ -49,7 +49,7 @@ test "a ring that's full of cleared bytes names the output" {
 }
 
 test "a checker sees a whole window across the seam, and is told where the document ends" {
-  var buffer = Buffer.new(8, window: 4)
+  var buffer = Buffer.new(8, window: 4, id: 1)
   checker = buffer.add_checker("names")
   _ = buffer.write("signed A")
   buffer.advance(checker, 7)
@@ -61,7 +61,7 @@ test "a checker sees a whole window across the seam, and is told where the docum
 }
 
 test "a cursor can't go back, or past the input" {
-  var buffer = Buffer.new(8, window: 1)
+  var buffer = Buffer.new(8, window: 1, id: 1)
   checker = buffer.add_checker("names")
   _ = buffer.write("abcd")
   buffer.advance(checker, 2)
@@ -73,7 +73,7 @@ test "a cursor can't go back, or past the input" {
 }
 
 test "checkers come first, then the input, and then its end" {
-  var buffer = Buffer.new(8, window: 1)
+  var buffer = Buffer.new(8, window: 1, id: 1)
   expect buffer.write("a") fails :no_checkers
   _ = buffer.add_checker("names")
   expect buffer.write("a") == :all
@@ -84,12 +84,12 @@ test "checkers come first, then the input, and then its end" {
 }
 
 test "the window has to fit in the ring" {
-  expect Buffer.new(each(0, -1), window: 1) fails :bad_window
-  expect Buffer.new(8, window: each(0, 9)) fails :bad_window
+  expect Buffer.new(each(0, -1), window: 1, id: 1) fails :bad_window
+  expect Buffer.new(8, window: each(0, 9), id: 1) fails :bad_window
 }
 
 test "an empty document is done as soon as it ends" {
-  var buffer = Buffer.new(1, window: 1)
+  var buffer = Buffer.new(1, window: 1, id: 1)
   checker = buffer.add_checker("names")
   expect not buffer.is_done()
   buffer.end_input()
@@ -98,7 +98,7 @@ test "an empty document is done as soon as it ends" {
 
 // Redacts "0123456789" by marks of the form (start, end, label). A and B tie, and C outranks them.
 fn redact(ranges: [(Int, Int, Str)]) -> Text {
-  var buffer = Buffer.new(10, window: 1)
+  var buffer = Buffer.new(10, window: 1, id: 1)
   checker = buffer.add_checker("only")
   var by_text = Map<Text, Label>()
   for (text, priority) in [("A", 1), ("B", 1), ("C", 2), ("", 0)] {
@@ -144,7 +144,7 @@ test "marks that only touch stay two redactions, even with the same label" {
 }
 
 test "a label waits while a slower checker could still outrank it" {
-  var buffer = Buffer.new(32, window: 1)
+  var buffer = Buffer.new(32, window: 1, id: 1)
   names = buffer.add_checker("names")
   emails = buffer.add_checker("emails")
   name = buffer.add_label("[NAME]", priority: 1)
@@ -161,7 +161,7 @@ test "a label waits while a slower checker could still outrank it" {
 }
 
 test "a hidden range can be longer than the ring" {
-  var buffer = Buffer.new(4, window: 2)
+  var buffer = Buffer.new(4, window: 2, id: 1)
   checker = buffer.add_checker("privilege")
   label = buffer.add_label("[PRIVILEGED]", priority: 0)
   for _ in 0..100 {
@@ -177,7 +177,7 @@ test "a hidden range can be longer than the ring" {
 }
 
 test "a mark is refused if it's empty, already cleared or not yet written" {
-  var buffer = Buffer.new(8, window: 1)
+  var buffer = Buffer.new(8, window: 1, id: 1)
   checker = buffer.add_checker("names")
   label = buffer.add_label("X", priority: 0)
   _ = buffer.write("abcd")
@@ -192,7 +192,7 @@ test "a mark is refused if it's empty, already cleared or not yet written" {
 data DiskFull {}
 
 test "a piece that couldn't be emitted comes first the next time" {
-  var buffer = Buffer.new(8, window: 1)
+  var buffer = Buffer.new(8, window: 1, id: 1)
   checker = buffer.add_checker("names")
   _ = buffer.write("a secret")
   buffer.mark(checker, 2, 8, buffer.add_label("X", priority: 0))
@@ -207,7 +207,7 @@ test "a piece that couldn't be emitted comes first the next time" {
 }
 
 test "an output that fails in the middle of a batch loses and repeats nothing" {
-  var buffer = Buffer.new(12, window: 1)
+  var buffer = Buffer.new(12, window: 1, id: 1)
   checker = buffer.add_checker("digits")
   label = buffer.add_label("X", priority: 0)
   _ = buffer.write("a1b2c3d4e5f6")
@@ -227,7 +227,7 @@ test "an output that fails in the middle of a batch loses and repeats nothing" {
 }
 
 test "the map leads from old offsets to new ones, and back" {
-  var buffer = Buffer.new(32, window: 1)
+  var buffer = Buffer.new(32, window: 1, id: 1)
   checker = buffer.add_checker("names")
   name = buffer.add_label("[NAME]", priority: 0)
   _ = buffer.write("ask Ann (draft) now")
@@ -252,7 +252,7 @@ test "the map leads from old offsets to new ones, and back" {
 }
 
 test "each map that's taken begins where the last one ended" {
-  var buffer = Buffer.new(32, window: 1)
+  var buffer = Buffer.new(32, window: 1, id: 1)
   checker = buffer.add_checker("names")
   _ = buffer.write("to Ann Lee.")
   buffer.mark(checker, 3, 10, buffer.add_label("X", priority: 0))
@@ -280,7 +280,7 @@ fn Buffer.read_from(edit self, bytes: [u8]) -> Filled {
 }
 
 test "a reader fills the ring in place, until it's full" {
-  var buffer = Buffer.new(4, window: 1)
+  var buffer = Buffer.new(4, window: 1, id: 1)
   expect buffer.read_from("abc") fails Refusal.no_checkers
   checker = buffer.add_checker("names")
   expect buffer.read_from("abc") == :added(3) and buffer.read_from("def") == :added(1)
@@ -292,7 +292,7 @@ test "a reader fills the ring in place, until it's full" {
 }
 
 test "a reader that fails or miscounts adds nothing" {
-  var buffer = Buffer.new(4, window: 1)
+  var buffer = Buffer.new(4, window: 1, id: 1)
   _ = buffer.add_checker("names")
   count = each(-1, 5)
   expect buffer.fill(_ => count) fails Refusal.bad_count
@@ -301,7 +301,7 @@ test "a reader that fails or miscounts adds nothing" {
 }
 
 test "hidden bytes don't come back through space that a reader left unfilled" {
-  var buffer = Buffer.new(6, window: 1)
+  var buffer = Buffer.new(6, window: 1, id: 1)
   checker = buffer.add_checker("names")
   _ = buffer.write("dear")
   buffer.advance(checker, 4)

@@ -29,7 +29,7 @@ type Reviewer {
 
 fn main() {
   export_size = (Env.args().first()?.to_int() else 16_384) << 20
-  var rng = random.new(1), buffer = Buffer.new(4 << 20, window: 4096)
+  var rng = random.new(1), buffer = Buffer.new(4 << 20, window: 4096, id: 1)
   labels = List.filled_by(12, i => buffer.add_label("[LABEL{"S".repeat(i)}]", priority: i % 5))
   var reviewers = List<Reviewer>()
   for index, findings in take draw_findings(edit rng) {

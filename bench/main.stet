@@ -20,16 +20,16 @@ const loads: List<Load> = [
 ]
 
 fn main() {
-  for load in loads {
+  for index, load in loads {
     start = Clock.monotonic()
-    output_size = run(load)
+    output_size = run(load, id: u32(index))
     speed = F64(document_size) / 1e9 / (Clock.monotonic() - start).float_seconds()
     Console.print("{load.name.pad_end(28)} {speed.to_fixed(2)} GB/s, {output_size} bytes out")
   }
 }
 
-fn run(load: Load) -> Int {
-  var buffer = Buffer.new(load.capacity, window: 256)
+fn run(load: Load, id: u32) -> Int {
+  var buffer = Buffer.new(load.capacity, window: 256, id)
   checkers = List.filled_by(checker_count, i => buffer.add_checker("checker {i}"))
   labels = List.filled_by(checker_count, i => buffer.add_label("[LABEL {i}]", priority: i))
   chunk = List.filled(chunk_size, u8('x'))

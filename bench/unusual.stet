@@ -34,17 +34,22 @@ const loads: List<Load> = [
 
 fn main() {
   text = List.filled(1 << 16, u8('x'))
+  var buffer_count: u32 = 0
   for load in loads {
     var rng = random.new(1), output_size = 0
     start = Clock.monotonic()
-    for _ in 0..(256 << 20) / load.document_size { output_size += run(load, text, edit rng) }
+    for _ in 0..(256 << 20) / load.document_size {
+      buffer_count += 1
+      output_size += run(load, text, edit rng, id: buffer_count)
+    }
+
     time = Clock.monotonic() - start
     Console.print("{load.name.pad_end(30)} {time.ms()} ms, {output_size} bytes out")
   }
 }
 
-fn run(load: Load, text: [u8], edit rng: random.Rng) -> Int {
-  var buffer = Buffer.new(load.capacity, window: 16)
+fn run(load: Load, text: [u8], edit rng: random.Rng, id: u32) -> Int {
+  var buffer = Buffer.new(load.capacity, window: 16, id)
   checkers = List.filled_by(load.checker_count, _ => buffer.add_checker("checker"))
   labels = List.filled_by(load.label_count, i => buffer.add_label("[LABEL]", priority: i % 7))
   max_gap = 2 * load.checker_count * load.spacing

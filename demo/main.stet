@@ -31,7 +31,9 @@ fn main() -> u8 {
     return 2
   }
 
-  var buffer = Buffer.new(capacity, window)
+  // This program makes just one buffer. If yours makes more, even to try a document again, count
+  // them and give each a new id, so that none takes another's checkers or labels.
+  var buffer = Buffer.new(capacity, window, id: 1)
   client_checker = buffer.add_checker("clients")
   email_checker = buffer.add_checker("emails")
   account_checker = buffer.add_checker("accounts")

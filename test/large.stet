@@ -9,7 +9,7 @@ const line_count = (5 << 30) / line.size
 const lines_per_chunk = 100
 
 fn main() {
-  var buffer = Buffer.new(1_000_003, window: 1)
+  var buffer = Buffer.new(1_000_003, window: 1, id: 1)
   (names, streets) = (buffer.add_checker("names"), buffer.add_checker("streets"))
   (name, street) = (buffer.add_label("[NAME]", 1), buffer.add_label("[STREET]", 2))
   (input, expected) = (line.repeat(lines_per_chunk), redacted_line.repeat(2))

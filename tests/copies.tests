@@ -8,7 +8,7 @@ const capacity = 1 << 16
 // With no marks or a few, slices leave one at a time. With more, they leave in batches.
 test "releasing allocates nothing for the text that it keeps" {
   mark_count = each(0, 1, 2, 8)
-  var buffer = Buffer.new(capacity, window: 16)
+  var buffer = Buffer.new(capacity, window: 16, id: 1)
   checker = buffer.add_checker("names")
   label = buffer.add_label("", priority: 0)
   _ = buffer.write("x".repeat(capacity))
@@ -23,7 +23,7 @@ test "releasing allocates nothing for the text that it keeps" {
 }
 
 test "unmarked text goes in, past a checker and out with no allocation at all" {
-  var buffer = Buffer.new(100, window: 16)
+  var buffer = Buffer.new(100, window: 16, id: 1)
   checker = buffer.add_checker("names")
   line = "x".repeat(37)
 

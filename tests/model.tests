@@ -52,7 +52,7 @@ type Pair {
 }
 
 fn Pair.new(capacity: Int, window: Int, checker_count: Int) -> Pair {
-  var buffer = Buffer.new(capacity, window)
+  var buffer = Buffer.new(capacity, window, id: 1)
   checkers = List.filled_by(checker_count, index => buffer.add_checker("checker {index}"))
   handles = labels.map(label => buffer.add_label(label.text, label.priority))
   plain = Plain { labels, cursors: List.filled(checker_count, 0) }

@@ -41,7 +41,7 @@ fn repeat_until(is_finished: fn() -> Bool) {
 
 test "the output is the same at any pace" {
   simulate(only: [], () => {
-    var buffer = Buffer.new(9, window: 7)
+    var buffer = Buffer.new(9, window: 7, id: 1)
     (names, streets) = (buffer.add_checker("names"), buffer.add_checker("streets"))
     (name, street) = (buffer.add_label("[NAME]", 1), buffer.add_label("[STREET]", 2))
     with Export = Shared {

@@ -141,7 +141,8 @@ fn Stream.take_turn(edit self, edit rng: random.Rng, reach: Int, spacing: Int) {
 }
 
 fn run(seed: Int, capacity: Int, label_count: Int, spacing: Int, extra_checkers: Int = 0) {
-  var rng = random.new(seed), buffer = Buffer.new(capacity, window: 1 + rng.below(capacity))
+  var rng = random.new(seed)
+  var buffer = Buffer.new(capacity, window: 1 + rng.below(capacity), id: 1)
   checkers =
     List.filled_by(1 + rng.below(4) + extra_checkers, i => buffer.add_checker("checker {i}"))
   var stream = Stream { buffer, capacity, checkers }
