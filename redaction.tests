@@ -251,6 +251,17 @@ test "the map leads from old offsets to new ones, and back" {
   expect map.to_new(each(-1, 19)) is none and map.to_old(each(-1, 14)) is none
 }
 
+test "the lowest id and the highest give the same output and map" {
+  var buffer = Buffer.new(16, window: 4, id: each(u32(0), 4_294_967_295))
+  names = buffer.add_checker("names")
+  name = buffer.add_label("[NAME]", priority: 1)
+  _ = buffer.write("Ann Lee")
+  buffer.end_input()
+  buffer.mark(names, 0, 3, name)
+  buffer.advance(names, 7)
+  expect buffer.drain() == "[NAME] Lee" and buffer.map.to_new(4) == :kept(7)
+}
+
 test "each map that's taken begins where the last one ended" {
   var buffer = Buffer.new(32, window: 1, id: 1)
   checker = buffer.add_checker("names")

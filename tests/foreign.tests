@@ -23,10 +23,10 @@ fn set_up(setup: Setup) -> (Buffer, Checker, Label) {
   (buffer, checkers[setup.count - 1], labels[setup.count - 1])
 }
 
-// Makes a call on a buffer that has the default setup, and returns whether that panicked.
-fn does_panic(call: Call, checker: Checker, label: Label) -> Bool {
+// Makes a call on a buffer that has this setup, and returns whether that panicked.
+fn does_panic(call: Call, checker: Checker, label: Label, setup: Setup = Setup {}) -> Bool {
   tasks.isolated(() => {
-    var buffer = set_up(Setup {}).0
+    var buffer = set_up(setup).0
     match call {
       :cursor => { _ = buffer.cursor(checker) }
       :view => { _ = buffer.view(checker) }
@@ -65,4 +65,47 @@ test "another buffer's label can't be used in a mark" {
     Setup { count: 2 },
   )
   expect does_panic(each(Call.mark, :empty_mark), checker, set_up(other).2)
+}
+
+test "any two ids tell apart buffers that are set up alike" (id: u32, other_id: u32, call: Call) {
+  sim.allow_panics(2)
+  setup = Setup { id }
+  (_, checker, label) = set_up(setup)
+  (_, other_checker, other_label) = set_up(Setup { id: other_id })
+  expect does_panic(call, other_checker, label, setup) == (id != other_id)
+  expect does_panic(:mark, checker, other_label, setup) == (id != other_id)
+}
+
+// Sets up each export's buffer by the same code, as a firm would.
+fn open_export(id: u32) -> (Buffer, Checker, Label) {
+  var buffer = Buffer.new(16, window: 4, id)
+  (names, name) = (buffer.add_checker("names"), buffer.add_label("[NAME]", priority: 1))
+  _ = buffer.write("Ann Lee")
+  (buffer, names, name)
+}
+
+// This records what has come out, even if the task that released it then panics.
+port Output {
+  emit()
+}
+
+test "one export's checker can't release another's text" {
+  sim.allow_panics(1)
+  (_, first_names, _) = open_export(id: 1)
+  expect tasks.isolated(() => {
+    var second = open_export(id: 2).0
+    second.advance(first_names, 7)
+    second.release(_ => Output.emit())
+  }) fails tasks.StopReport { .. }
+
+  expect Output.emit never called
+}
+
+test "the lowest id and the highest are told apart" {
+  sim.allow_panics(1)
+  (_, _, first_name) = open_export(id: 0)
+  expect tasks.isolated(() => {
+    var (second, names, _) = open_export(id: 4_294_967_295)
+    second.mark(names, 0, 3, first_name)
+  }) fails tasks.StopReport { .. }
 }

@@ -51,8 +51,8 @@ type Pair {
   has_ended: Bool = false,
 }
 
-fn Pair.new(capacity: Int, window: Int, checker_count: Int) -> Pair {
-  var buffer = Buffer.new(capacity, window, id: 1)
+fn Pair.new(capacity: Int, window: Int, checker_count: Int, id: u32) -> Pair {
+  var buffer = Buffer.new(capacity, window, id)
   checkers = List.filled_by(checker_count, index => buffer.add_checker("checker {index}"))
   handles = labels.map(label => buffer.add_label(label.text, label.priority))
   plain = Plain { labels, cursors: List.filled(checker_count, 0) }
@@ -305,8 +305,13 @@ fn Pair.check_maps(self, part: Part, new_start: Int) {
   }
 }
 
-test "it agrees with the plain version" (capacity: Capacity, count: CheckerCount, steps: [Step]) {
-  var pair = Pair.new(capacity, window: (capacity + 1) / 2, count)
+test "it agrees with the plain version" (
+  capacity: Capacity,
+  count: CheckerCount,
+  steps: [Step],
+  id: u32,
+) {
+  var pair = Pair.new(capacity, window: (capacity + 1) / 2, count, id)
   for step in steps { pair.take_step(step) }
   pair.finish()
 }
@@ -332,7 +337,7 @@ fn random_step(edit rng: random.Rng) -> Step {
 
 fn run_long(capacity: Int, checker_count: Int, seed: Int) {
   var rng = random.new(seed)
-  var pair = Pair.new(capacity, window: 1 + rng.below(capacity), checker_count)
+  var pair = Pair.new(capacity, window: 1 + rng.below(capacity), checker_count, id: u32(seed))
   for _ in 0..270 { pair.take_step(random_step(edit rng)) }
   pair.take_step(:end_input)
   for _ in 0..20 { pair.take_step(random_step(edit rng)) }
@@ -350,7 +355,7 @@ test "it agrees with the plain version with many checkers" {
 
 test "any one of hundreds of checkers holds the bytes back, and is named" {
   last = each(0, 4, 63, 64, 255, 256, 299)
-  var pair = Pair.new(capacity: 8, window: 1, checker_count: 300)
+  var pair = Pair.new(capacity: 8, window: 1, checker_count: 300, id: 1)
   pair.take_step(:write(8))
   for index in 0..300 {
     if index != last { pair.advance(index, 8) }
