@@ -136,8 +136,8 @@ promises.stet states the main results, and is the file to read first.
   as the window promises, and allocates nothing.
 - `fill` reports a full ring exactly when it is. The checker that's named is the first of those at
   the oldest byte, and the output is named only if no checker is there.
-- No call takes a checker or a label without its own buffer's stamp, and buffers that differ only in
-  their ids give different stamps.
+- No call takes a checker or a label without its own buffer's stamp. So a buffer never takes those of
+  a buffer with another id that's set up just like it.
 
 **Where the proofs stop**
 - They don't rule out a panic. Indexes, sums and stamps are checked at run time.
@@ -155,6 +155,7 @@ promises.stet states the main results, and is the file to read first.
 - **That proper calls never panic,** and that another buffer's checker or label does
   (tests/foreign.tests).
 - **That a program doesn't build if it makes a buffer without an id** (test/needs_id.sh).
+- That the id has no effect on the output or the map. The comparison with a plain version draws it.
 - That hidden bytes are zeroed, where kept text is cut into slices, which `Refusal` a call gets, and
   that `replacements` has no entry besides those that lookups find.
 - The demo's checkers. NOTES.md says what they hide.

@@ -1,5 +1,7 @@
 // The texts that stand in for hidden ranges, and the choice between two of them.
 
+import ./stamps { stamp_of }
+
 // Stands for one label. Use it only with the buffer that it came from, whose stamp it has.
 pub type Label { internal index: u32, internal stamp: u32 }
 
@@ -66,3 +68,9 @@ pub spec fn Labels.has_text(self, label: Label, text: [u8]) -> Bool {
 }
 
 pub spec fn Labels.priority(self, index: LabelIndex) -> Int { @entries.get(index)?.priority else 0 }
+
+pub spec fn Labels.are_stamped_by(self, buffer_id: u32) -> Bool {
+  every index, entry in @entries {
+    @stamps[index] == stamp_of(buffer_id, entry.text, entry.priority)
+  }
+}

@@ -69,3 +69,18 @@ internal proof fn Buffer.never_maps_wrongly(self, piece: Sent, from: Size, to: S
 
   @map.finds(@outlet, piece, from, to)
 }
+
+// Every call that takes a checker claims `has_checker` of it, and `mark` claims that of its label.
+// So a buffer with another id takes neither of mine, even if it has their match in the same place.
+internal proof fn Buffer.never_takes_anothers_checker(self, other: Buffer, checker: Checker) {
+  require @id != other.id, other.has_checker(checker)
+  require @cursors.get(checker.index)?.name == other.cursors[checker.index].name
+  claim not @has_checker(checker)
+}
+
+internal proof fn Buffer.never_takes_anothers_label(self, other: Buffer, label: Label) {
+  require @id != other.id, other.labels.has(label)
+  require @labels.text(label.index) == other.labels.text(label.index)
+  require @labels.priority(label.index) == other.labels.priority(label.index)
+  claim not @labels.has(label)
+}

@@ -44,6 +44,9 @@ pub unique type Buffer {
   claim every cursor in @cursors { @marks.settled() <= cursor.offset }
   claim @marks.settled() <= @ring.end
   claim @ring.capacity <= @marks.capacity() and @marks.is_ranked_by(@labels)
+  // Every checker and label has the stamp that this buffer's id gives it.
+  claim every cursor in @cursors { cursor.stamp == stamp_of(@id, cursor.name) }
+  claim @labels.are_stamped_by(@id)
   // Only `mark` adds a mark, and none is ever forgotten.
   claim every pub method except [mark] { @marks.pushed == old @marks.pushed }
   claim every pub method except [mark, release] { identical(@marks, old @marks) }
