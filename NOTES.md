@@ -1,7 +1,13 @@
 # Notes
 
 ## Open questions
-None.
+1. Is this exception to rule 13 acceptable? Documents need a new `Refusal`, and new fields in `View`
+   and `Laggard`. Stet can't add those without breaking a `match` that lists every `Refusal` and has
+   no `else`, or a pattern that lists every field of one of those records and has no `..`. Such a
+   program gets a build error at that line. Only a second type of buffer, which today's checkers
+   couldn't be given, would avoid that.
+2. May the text of `input_has_begun` change? It reads "a checker can't be added once the input has
+   begun" even when it refuses a first document. It's left so because of rule 13.
 
 ## Rules that must always hold
 1. No byte is released before every checker has cleared it.
@@ -18,6 +24,14 @@ None.
    buffer with another id that's set up just like it.
 10. No buffer can be made without an id from its caller. The package draws nothing at random, so
     importing it needs no grant.
+11. Every document comes out once, in order, between its own opening and record, with just the
+    output that its marks would give it in a buffer of its own.
+12. A record has every ground of its document and no other, whatever the checkers' pace, and however
+    often the output fails.
+13. A program that begins no document builds as it did before there were documents, has the same
+    answers, and is no slower.
+14. Memory grows only with the documents whose records aren't out yet, and calls stay quick when
+    very many are waiting.
 
 ## Other rules
 - `Buffer.new` allocates the whole ring at once. A capacity that can't be allocated stops the
@@ -31,6 +45,12 @@ None.
   if some of its bytes have left the ring.
 - Hidden bytes are zeroed as they leave, in the mirror too, so the space that `fill` offers never
   shows them. Those that are still held when a buffer is dropped aren't zeroed.
+- A checker can be added until the first byte comes in, even if documents have begun.
+- A view says that the input ends where its last byte does, even if empty documents follow.
+- A checker whose cursor is at the end of one document and the start of the next is in the next. So
+  it's never shown an empty document, unless that's the last one.
+- A record's count of labels includes those whose text is empty.
+- A document's name isn't checked or redacted. It's in the opening, the record and a holdup as given.
 - The buffer knows nothing of encodings. A mark or a slice can end inside a UTF-8 character, and the
   text of a label isn't checked.
 - The demo matches a client's name byte for byte, so its case and encoding have to be the export's.
