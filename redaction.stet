@@ -1,12 +1,13 @@
-// Holds a document's bytes until several checkers have cleared them, and then releases them with
-// the marked ranges replaced by labels.
+// Holds an export's bytes until several checkers have cleared them, and then releases them with the
+// marked ranges replaced by labels. The export is one document, unless the caller begins several.
 //
-// Every offset counts bytes from the start of the document, and a range leaves out its end.
+// Every offset counts bytes from the start of the whole export, and a range leaves out its end.
 
 pub module
 
-part promises, releasing
+part promises, records, releasing
 
+import ./documents { Documents }
 import ./labels { Labels }
 import ./marks { MarkQueue }
 import ./merging { is_merged, is_unmarked }
@@ -29,6 +30,11 @@ pub unique type Buffer {
   has_input_ended: Bool = false,
   // The map of what has been emitted since the last call of `take_map`.
   pub readonly map: OffsetMap = OffsetMap.starting_at(0, 0),
+  // How many labels were in the maps that have been taken.
+  taken_label_count: Size = 0,
+  documents: Documents = Documents.new(),
+  // How much had come out at the last record.
+  recorded: Totals = Totals {},
 }
   // Each piece that has come out is right, even in view of all that has been marked since.
   claim are_right(@outlet.sent, @ring.document, @marks.pushed, @labels)
@@ -49,16 +55,16 @@ pub unique type Buffer {
   claim @labels.are_stamped_by(@id)
   // Only `mark` adds a mark, and none is ever forgotten.
   claim every pub method except [mark] { @marks.pushed == old @marks.pushed }
-  claim every pub method except [mark, release] { identical(@marks, old @marks) }
-  // Nothing changes the id, or a label once it's added, and only `release` emits.
+  claim every pub method except [mark, release, release_documents] { identical(@marks, old @marks) }
+  // Nothing changes the id, or a label once it's added, and only a release emits.
   claim every pub method { @id == old @id and @labels.extends(old @labels) }
-  claim every pub method except [release] { @outlet.sent == old @outlet.sent }
-  // Only `release` frees a byte, and nothing changes one that's being held.
+  claim every pub method except [release, release_documents] { @outlet.sent == old @outlet.sent }
+  // Only a release frees a byte, and nothing changes one that's being held.
   claim every pub method {
     @ring.continues((old self).ring) and @ring.end >= old @ring.end
   }
   claim every pub method { (old @ring.document).is_prefix_of(@ring.document) }
-  claim every pub method except [release] { @ring.start == old @ring.start }
+  claim every pub method except [release, release_documents] { @ring.start == old @ring.start }
   // The document only grows by the caller's input, and only ends when the caller says so.
   claim every pub method except [write, fill] { @ring.end == old @ring.end }
   claim every pub method except [end_input] { @has_input_ended == old @has_input_ended }
@@ -67,6 +73,7 @@ pub unique type Buffer {
   // Only `advance` clears a byte, and no checker is ever dropped.
   claim every pub method except [advance] { @cursors.starts_with(old @cursors) }
 
+pub type Document = documents.Document
 pub type Label = labels.Label
 pub type OffsetMap = offsets.OffsetMap
 pub type Position = offsets.Position
@@ -91,6 +98,19 @@ pub data View {
 
 // A part of the output: either a slice of the ring, or the text of a label.
 pub type Piece = outlet.Piece
+
+// Each document comes out as an opening, then its pieces, and then a record.
+pub type Event = opening(Document) | piece(Piece) | record(Record)
+
+// What became of one document. Its bytes were at `old_span`, and its output is at `new_span`.
+pub data Record {
+  number: Size,
+  name: Text,
+  old_span: Span,
+  new_span: Span,
+  // How many labels came out.
+  label_count: Size,
+}
 
 pub type Written = all | stopped(Full)
 
@@ -124,6 +144,7 @@ pub type Refusal =
   | not_written
   | empty_range
   | bad_count
+  | in_two_documents
 
 Refusal is Shown {
   fn text(self) -> Text {
@@ -136,6 +157,7 @@ Refusal is Shown {
       :not_written => "the input hasn't reached that offset"
       :empty_range => "a mark has to end after it starts"
       :bad_count => "the reader's count doesn't fit the space that it was given"
+      :in_two_documents => "a mark can't have bytes in two documents"
     }
   }
 }
@@ -189,6 +211,18 @@ pub fn Buffer.add_label(edit self, text: [u8], priority: Int) -> Label {
   @labels.add(text, priority, stamp_of(@id, text, priority))
 }
 
+// Begins a document where the input has got to, which ends the one before, and returns its number.
+// The first has to come before any input. From then on, use `release_documents` and not `release`.
+pub fn Buffer.begin_document(edit self, name: Str) -> ignorable Size fails Refusal {
+  claim succeeds == ((old self).takes_input() and (old @documents.count > 0 or @written() == 0))
+  claim if succeeds { result == old @documents.count } else { identical(self, old self) }
+
+  @check_input()
+  if not @has_documents() and @written() > 0 { fail :input_has_begun }
+  @documents.begin(name, @written())
+  @documents.count - 1
+}
+
 // Copies in as many of the bytes as fit.
 pub fn Buffer.write(edit self, bytes: [u8]) -> Written fails Refusal {
   spec fitting = min(bytes.size, old (@ring.capacity - (@ring.end - @ring.start)))
@@ -226,7 +260,7 @@ pub fn Buffer.fill<E>(edit self, read: fn(edit [u8]) -> Int fails E) -> Filled f
   :added(count)
 }
 
-// Says that the document ends here. Its last bytes still have to be cleared and released.
+// Ends the input here, and so its last document. What's held still has to be cleared and released.
 pub fn Buffer.end_input(edit self) {
   claim @has_input_ended
 
@@ -262,10 +296,11 @@ pub fn Buffer.view_from(self, checker: Checker, offset: Int) -> View fails Refus
 }
 
 // Hides the bytes from `start` up to `end`, none of which this checker may have cleared. Marks can
-// come in any order, and can overlap.
+// come in any order, and can overlap, but each has to stay within one document.
 pub fn Buffer.mark(edit self, checker: Checker, start: Int, end: Int, label: Label) fails Refusal {
   claim @has_checker(checker) and @labels.has(label)
-  claim succeeds == (@cursor(checker) <= start < end <= @written())
+  claim succeeds
+    == (@cursor(checker) <= start < end <= @written() and @documents.is_in_one(start, end))
   claim if fails { identical(self, old self) }
   claim if succeeds {
     @marks.pushed == old @marks.pushed + [Mark { start, end, label: label.index }]
@@ -277,6 +312,7 @@ pub fn Buffer.mark(edit self, checker: Checker, start: Int, end: Int, label: Lab
   // Accepting this would leave text showing whenever a caller passed a size in place of an end.
   if end <= start { fail :empty_range }
   @check_uncleared(checker, start, end)
+  if @has_documents() { @check_document(start, end) }
   mark = Mark { start, end, label: label.index }
   proof rules.after_mark(@outlet.sent, @ring.document, @marks.pushed, @labels, mark)
   @marks.push(mark)
@@ -298,19 +334,33 @@ pub fn Buffer.advance(edit self, checker: Checker, offset: Int) fails Refusal {
 
 // Passes everything that all the checkers have cleared to `emit`, in order. If `emit` fails, the
 // piece that it was given stays in the buffer, and the next call begins with it.
+//
+// It panics if a document has begun, since it would run the documents together and lose their
+// records.
 pub fn Buffer.release<E>(edit self, emit: fn(Piece) fails E) fails E {
   claim if succeeds { @released() == @cleared() }
   claim (old @outlet.sent).is_prefix_of(@outlet.sent)
 
+  if @has_documents() { panic("once a document has begun, use release_documents") }
   if @cursors.get(@slowest) is some(cursor) and cursor.offset == @released() { return }
   cleared = @cleared()
   @slowest = @cursors.find_where(cursor => cursor.offset == cleared) else 0
-  while @released() < cleared {
-    invariant @only_frees(old self)
-    decreases cleared - @released()
+  @release_up_to(cleared, emit)
+}
 
-    @marks.settle(cleared, @labels)
-    if @has_batch(cleared) { @release_batch(cleared, emit) } else { @release_piece(cleared, emit) }
+// Does what `release` does, but gives each document's opening before its pieces, and its record
+// after them. Whichever of those `emit` fails at comes first in the next call.
+pub fn Buffer.release_documents<E>(edit self, emit: fn(Event) fails E) fails E {
+  claim if succeeds { @released() == @cleared() }
+  claim (old @outlet.sent).is_prefix_of(@outlet.sent)
+
+  cleared = @cleared()
+  loop {
+    if @documents.closed() < @documents.count and not @documents.is_open { @release_opening(emit) }
+    end = @oldest_document_end()
+    @release_up_to(min(end else cleared, cleared), piece => emit(:piece(piece)))
+    if end != @released() { return }
+    @release_record(emit)
   }
 }
 
@@ -320,14 +370,15 @@ pub fn Buffer.take_map(edit self) -> OffsetMap {
   claim identical(result, old @map) and @map.replacements.is_empty()
   claim @map.old_span.start == result.old_span.end and @map.new_span.start == result.new_span.end
 
+  @taken_label_count += @map.replacements.size
   next = OffsetMap.starting_at(@map.old_span.end, @map.new_span.end)
   replace(edit @map, next)
 }
 
-// How much of the document has come in.
+// How much of the export has come in.
 pub fn Buffer.written(self) -> Size { @ring.end }
 
-// How much of the document this checker has cleared.
+// How much of the export this checker has cleared.
 pub fn Buffer.cursor(self, checker: Checker) -> Size {
   claim @has_checker(checker)
 
@@ -335,7 +386,7 @@ pub fn Buffer.cursor(self, checker: Checker) -> Size {
   @cursors[checker.index].offset
 }
 
-// How much of the document every checker has cleared.
+// How much of the export every checker has cleared.
 pub fn Buffer.cleared(self) -> Size {
   claim every cursor in @cursors { result <= cursor.offset }
   claim if @cursors.is_empty() {
@@ -354,11 +405,15 @@ pub fn Buffer.cleared(self) -> Size {
   cleared
 }
 
-// How much of the document has left the ring.
+// How much of the export has left the ring.
 pub fn Buffer.released(self) -> Size { @ring.start }
 
-// Whether the input has ended and all of it has been released.
-pub fn Buffer.is_done(self) -> Bool { @has_input_ended and @released() == @written() }
+// Whether the input has ended and all of it has been released, with every document's record.
+pub fn Buffer.is_done(self) -> Bool {
+  @has_input_ended and @released() == @written() and @documents.closed() == @documents.count
+}
+
+fn Buffer.has_documents(self) -> Bool { @documents.count > 0 }
 
 fn Buffer.check_input(self) fails Refusal {
   // With nobody to wait for, a document would go straight through unchecked.
@@ -379,6 +434,11 @@ fn Buffer.check_checker(self, checker: Checker) {
 fn Buffer.check_uncleared(self, checker: Checker, start: Int, end: Int) fails Refusal {
   if start < @cursor(checker) { fail :already_cleared }
   if end > @written() { fail :not_written }
+}
+
+fn Buffer.check_document(self, start: Size, end: Size) fails Refusal {
+  number = @documents.number_at(start)
+  if @documents.next_start(number) is some(next) and next < end { fail :in_two_documents }
 }
 
 fn Buffer.view_at(self, offset: Size) -> View {

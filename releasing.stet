@@ -1,6 +1,17 @@
-// The steps of `Buffer.release`.
+// The steps by which pieces are released.
 
 part of redaction
+
+// Releases the bytes before `cleared`. The checkers may all be further on than that.
+inline fn Buffer.release_up_to<E>(edit self, cleared: Size, emit: fn(Piece) fails E) fails E {
+  while @released() < cleared {
+    invariant @only_frees(old self)
+    decreases cleared - @released()
+
+    @marks.settle(cleared, @labels)
+    if @has_batch(cleared) { @release_batch(cleared, emit) } else { @release_piece(cleared, emit) }
+  }
+}
 
 // Whether the ranges that are ready, apart from the last, lie in one slice of cleared bytes.
 fn Buffer.has_batch(self, cleared: Size) -> Bool {

@@ -1,0 +1,59 @@
+// The documents of an export whose records aren't out yet.
+
+pub data Document { number: Size, name: Text }
+
+pub type Documents {
+  // How many have begun. The last few of those are waiting, oldest first.
+  pub readonly count: Size = 0,
+  waiting: Deque<Entry> = Deque(),
+  // Whether the opening of the oldest one is out.
+  pub readonly is_open: Bool = false,
+}
+
+type Entry { name: Text, start: Size }
+
+pub fn Documents.new() -> Documents { Documents {} }
+
+pub fn Documents.begin(edit self, name: Str, start: Size) {
+  @waiting.push_back(Entry { name, start })
+  @count += 1
+}
+
+// How many records are out, which is also the number of the oldest document that's waiting.
+pub fn Documents.closed(self) -> Size { @count - @waiting.size }
+
+pub fn Documents.open_oldest(edit self) { @is_open = true }
+
+pub fn Documents.close_oldest(edit self) {
+  @waiting.pop_front()
+  @is_open = false
+}
+
+// Returns the number of the last document that began at or before `offset`.
+pub fn Documents.number_at(self, offset: Size) -> Size {
+  var low = @closed(), high = @count
+  while low < high {
+    middle = low + (high - low) / 2
+    if @start(middle) <= offset { low = middle + 1 } else { high = middle }
+  }
+
+  low - 1
+}
+
+pub fn Documents.get(self, number: Size) -> Document {
+  Document { number, name: @waiting[number - @closed()].name }
+}
+
+pub fn Documents.start(self, number: Size) -> Size { @waiting[number - @closed()].start }
+
+// Returns where the document after this one starts, if that has begun.
+pub fn Documents.next_start(self, number: Size) -> Size? {
+  if number + 1 < @count { @start(number + 1) } else { none }
+}
+
+// Claims are written in terms of these definitions, which are never compiled.
+
+// Whether no document begins inside this range.
+pub spec fn Documents.is_in_one(self, start: Int, end: Int) -> Bool {
+  every at in 0..@waiting.size { not start < @waiting[at].start < end }
+}

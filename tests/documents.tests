@@ -1,0 +1,182 @@
+// Many documents in one export, each with its own opening and record.
+
+import redaction { Buffer, Checker, Document, Event, Label, Record, Span }
+import sim
+import tasks
+
+type Export { buffer: Buffer, names: Checker, streets: Checker, name: Label, street: Label }
+
+// An event that owns its text.
+type Seen = opening(Size, Text) | piece(Text) | record(Record)
+
+data DiskFull {}
+
+fn Export.new(capacity: Int = 32, window: Int = 4) -> Export {
+  var buffer = Buffer.new(capacity, window, id: 1)
+  (names, streets) = (buffer.add_checker("names"), buffer.add_checker("streets"))
+  (name, street) = (buffer.add_label("[NAME]", 1), buffer.add_label("[STREET]", 2))
+  Export { buffer, names, streets, name, street }
+}
+
+fn Export.add(edit self, name: Str, text: Str) {
+  @buffer.begin_document(name)
+  expect @buffer.write(text) == :all
+}
+
+fn Export.mark_name(edit self, start: Int, end: Int) { @buffer.mark(@names, start, end, @name) }
+
+fn Export.mark_street(edit self, start: Int, end: Int) {
+  @buffer.mark(@streets, start, end, @street)
+}
+
+fn Export.advance_both(edit self, offset: Int) {
+  for checker in [@names, @streets] { @buffer.advance(checker, offset) }
+}
+
+fn Export.release(edit self) -> List<Seen> {
+  var seen = List<Seen>()
+  @buffer.release_documents(event => seen.push(see(event)))
+  seen
+}
+
+fn see(event: Event) -> Seen {
+  match event {
+    :opening(document) => :opening(document.number, document.name)
+    :piece(piece) => :piece(piece.bytes.utf8_lossy())
+    :record(record) => :record(record)
+  }
+}
+
+fn record_of(
+  number: Size,
+  name: Str,
+  from: (Size, Size),
+  to: (Size, Size),
+  label_count: Size = 0,
+) -> Seen {
+  (old_span, new_span) = (Span { start: from.0, end: from.1 }, Span { start: to.0, end: to.1 })
+  :record(Record { number, name, old_span, new_span, label_count })
+}
+
+fn two_letters() -> Export {
+  var it = Export.new()
+  it.add("a.txt", "At Ann Lee Row")
+  it.add("b.txt", "Bo left")
+  it.buffer.end_input()
+  it.mark_street(7, 14)
+  it.mark_name(14, 16)
+  for _ in 0..2 { it.mark_name(3, 10) }
+  it.advance_both(21)
+  it
+}
+
+fn Export.two_letters_redacted(self) -> List<Seen> {
+  [
+    :opening(0, "a.txt"),
+    :piece("At "),
+    :piece("[STREET]"),
+    record_of(0, "a.txt", (0, 14), (0, 11), 1),
+    :opening(1, "b.txt"),
+    :piece("[NAME]"),
+    :piece(" left"),
+    record_of(1, "b.txt", (14, 21), (11, 22), 1),
+  ]
+}
+
+test "each document comes out between its opening and its record" {
+  var it = two_letters()
+  expect it.release() == it.two_letters_redacted()
+  expect it.buffer.is_done() and it.buffer.map.to_new(17) == :kept(18)
+  expect it.release() == []
+}
+
+test "whatever the output fails at comes first next time, and taking the map changes no record" {
+  var it = two_letters(), seen = List<Seen>()
+  for failures in 0..8 {
+    expect it.buffer.release_documents(event => {
+      if seen.size == failures { fail DiskFull {} }
+      seen.push(see(event))
+    }) fails DiskFull {}
+
+    _ = it.buffer.take_map()
+    expect not it.buffer.is_done()
+  }
+
+  expect seen + it.release() == it.two_letters_redacted() and it.buffer.is_done()
+}
+
+test "a mark can't have bytes in two documents, but the other reasons come first" {
+  var it = Export.new()
+  it.add("a", "Hi Ann")
+  it.add("b", " Lee")
+  it.buffer.end_input()
+  expect it.mark_street(3, 10) fails :in_two_documents
+  expect it.mark_street(5, 7) fails :in_two_documents
+  expect it.mark_street(3, 11) fails :not_written
+  expect it.mark_street(10, 3) fails :empty_range
+  it.mark_name(3, 6)
+  it.mark_name(6, 10)
+  it.advance_both(10)
+  expect it.mark_street(3, 10) fails :already_cleared
+  expect it.release() == [
+    :opening(0, "a"),
+    :piece("Hi "),
+    :piece("[NAME]"),
+    record_of(0, "a", (0, 6), (0, 9), 1),
+    :opening(1, "b"),
+    :piece("[NAME]"),
+    record_of(1, "b", (6, 10), (9, 15), 1),
+  ]
+}
+
+test "a document may be empty, and its name may be empty or repeat" {
+  var it = Export.new()
+  expect it.buffer.begin_document("a") == 0
+  it.add("a", "x")
+  expect it.buffer.begin_document("") == 2
+  it.buffer.end_input()
+  expect it.release() == [:opening(0, "a"), record_of(0, "a", (0, 0), (0, 0)), :opening(1, "a")]
+  it.advance_both(1)
+  expect it.release() == [
+    :piece("x"),
+    record_of(1, "a", (0, 1), (0, 1)),
+    :opening(2, ""),
+    record_of(2, "", (1, 1), (1, 1)),
+  ]
+}
+
+test "a document may be longer than the ring, and its record waits for no further advance" {
+  var it = Export.new(capacity: 4, window: 1)
+  it.add("a", "abcd")
+  it.mark_name(0, 1)
+  it.mark_street(0, 4)
+  it.advance_both(3)
+  expect it.release() == [:opening(0, "a")]
+  expect it.buffer.write("efg") == :all
+  it.mark_street(3, 7)
+  it.advance_both(7)
+  expect it.release() == [:piece("[STREET]")]
+  it.buffer.begin_document("b")
+  expect it.release() == [record_of(0, "a", (0, 7), (0, 8), 1), :opening(1, "b")]
+}
+
+test "a document is refused wherever input is, and the first has to come before any" {
+  var bare = Buffer.new(32, window: 4, id: 2)
+  expect bare.begin_document("a") fails :no_checkers
+
+  var it = Export.new()
+  expect it.buffer.write("x") == :all
+  expect it.buffer.begin_document("a") fails :input_has_begun
+  it.buffer.end_input()
+  expect it.buffer.begin_document("a") fails :input_has_ended
+  it.advance_both(1)
+  expect it.release() == [:piece("x")] and it.buffer.is_done()
+}
+
+test "a release that has no place for records can't run documents together" {
+  sim.allow_panics(1)
+  expect tasks.isolated(() => {
+    var it = two_letters()
+    it.buffer.release(_ => fail DiskFull {})
+  }) fails tasks.StopReport { .. }
+}
