@@ -88,13 +88,21 @@ pub Checker is Equal
 // The checker has cleared every byte before `offset`.
 type Cursor { name: Text, stamp: u32, offset: Size }
 
-// Bytes that a checker can read, beginning at the offset `start`.
+// Bytes that a checker can read, beginning at the offset `start`. They're all in one document.
 pub data View {
   bytes: [u8],
   start: Size,
-  // Whether the document ends where these bytes do.
+  // Whether the document is known to end where these bytes do.
   is_last: Bool,
+  // The number of the last document that began at or before `start`, if any has begun.
+  document: Size? = none,
+  // Whether the document ends there and the input doesn't. It's put this way round so that, with no
+  // documents, a view equals one that's built from its first three fields.
+  ends_only_document: Bool = false,
 }
+
+// Whether the whole input ends where these bytes do.
+pub fn View.ends_input(self) -> Bool { @is_last and not @ends_only_document }
 
 // A part of the output: either a slice of the ring, or the text of a label.
 pub type Piece = outlet.Piece
@@ -123,12 +131,16 @@ pub data Full { accepted: Size, holdup: Holdup }
 // waiting for a call of `release`.
 pub type Holdup = checker(Laggard) | output
 
-pub data Laggard { checker: Checker, name: Text, cursor: Size }
+// `document` is the one that the checker is stuck in, if any has begun.
+pub data Laggard { checker: Checker, name: Text, cursor: Size, document: Document? = none }
 
 Holdup is Shown {
   fn text(self) -> Text {
     match self {
-      :checker(laggard) => "waiting for {laggard.name} at byte {laggard.cursor}"
+      :checker(laggard) => {
+        waiting = "waiting for {laggard.name} at byte {laggard.cursor}"
+        if laggard.document is some(document) { "{waiting} in {document.name}" } else { waiting }
+      }
       :output => "waiting for the output to be released"
     }
   }
@@ -443,13 +455,33 @@ fn Buffer.check_document(self, start: Size, end: Size) fails Refusal {
 
 fn Buffer.view_at(self, offset: Size) -> View {
   bytes = @ring.view(offset)
-  View { bytes, start: offset, is_last: @has_input_ended and offset + bytes.size == @written() }
+  view = View {
+    bytes,
+    start: offset,
+    is_last: @has_input_ended and offset + bytes.size == @written(),
+  }
+
+  if not @has_documents() { return view }
+
+  document = @documents.number_at(offset)
+  if @documents.next_start(document) is some(end) and end <= offset + bytes.size {
+    ends_only_document = not @has_input_ended or end < @written()
+    View { ..view, bytes: bytes[..end - offset], is_last: true, document, ends_only_document }
+  } else {
+    View { ..view, document }
+  }
 }
 
 fn Buffer.oldest_holdup(self) -> Holdup {
   index = @cursors.find_where(cursor => cursor.offset == @released()) else return :output
   checker = Checker { index, stamp: @cursors[index].stamp }
-  :checker(Laggard { checker, name: @cursors[index].name, cursor: @released() })
+  document = if @has_documents() {
+    some(@documents.get(@documents.number_at(@released())))
+  } else {
+    none
+  }
+
+  :checker(Laggard { checker, name: @cursors[index].name, cursor: @released(), document })
 }
 
 // The claims above are written in terms of these definitions, which are never compiled.
@@ -476,6 +508,7 @@ spec fn Buffer.is_held_up_by(self, holdup: Holdup) -> Bool {
 
 spec fn Buffer.is_true_view(self, view: View) -> Bool {
   @ring.shows(view.start, view.bytes)
-    and view.bytes.size >= min(@ring.window(), @ring.end - view.start)
-    and view.is_last == (@has_input_ended and view.start + view.bytes.size == @ring.end)
+    and (view.is_last or view.bytes.size >= min(@ring.window(), @ring.end - view.start))
+    and (@has_documents() or view.is_last == view.ends_input())
+    and view.ends_input() == (@has_input_ended and view.start + view.bytes.size == @ring.end)
 }

@@ -33,6 +33,13 @@ fn Export.advance_both(edit self, offset: Int) {
   for checker in [@names, @streets] { @buffer.advance(checker, offset) }
 }
 
+// Returns a view's text and document, and whether that document and the input end there.
+fn Export.view_from(self, offset: Int) -> (Text, Size, Bool, Bool) {
+  view = @buffer.view_from(@names, offset)
+  document = view.document else panic("a document has begun")
+  (view.bytes.utf8_lossy(), document, view.is_last, view.ends_input())
+}
+
 fn Export.release(edit self) -> List<Seen> {
   var seen = List<Seen>()
   @buffer.release_documents(event => seen.push(see(event)))
@@ -103,6 +110,50 @@ test "whatever the output fails at comes first next time, and taking the map cha
   }
 
   expect seen + it.release() == it.two_letters_redacted() and it.buffer.is_done()
+}
+
+test "a view stops at the end of its document, and says separately whether the input ends" {
+  var it = Export.new()
+  it.add("a", "Hi Ann")
+  expect it.view_from(4) == ("nn", 0, false, false)
+  it.add("b", " Lee")
+  expect it.view_from(4) == ("nn", 0, true, false)
+  expect it.view_from(6) == (" Lee", 1, false, false)
+  it.buffer.end_input()
+  expect it.view_from(4) == ("nn", 0, true, false)
+  expect it.view_from(6) == (" Lee", 1, true, true)
+
+  it.advance_both(10)
+  _ = it.release()
+  expect it.buffer.is_done() and it.view_from(10) == ("", 1, true, true)
+}
+
+test "the input ends at its last byte, even if an empty document follows" {
+  var it = Export.new()
+  it.add("a", "x")
+  it.add("b", "")
+  expect it.view_from(0) == ("x", 0, true, false) and it.view_from(1) == ("", 1, false, false)
+  it.buffer.end_input()
+  expect it.view_from(0) == ("x", 0, true, true) and it.view_from(1) == ("", 1, true, true)
+}
+
+test "a full ring names the document that its checker is stuck in, and lets another begin" {
+  var it = Export.new(capacity: 8, window: 2)
+  it.add("a", "abcde")
+  it.add("b", "fgh")
+  it.buffer.advance(it.names, 8)
+  it.buffer.advance(it.streets, 5)
+  expect it.release()
+    == [:opening(0, "a"), :piece("abcde"), record_of(0, "a", (0, 5), (0, 5)), :opening(1, "b")]
+
+  :stopped(full) = it.buffer.write("ijklmnop") else panic("it can't all fit")
+  expect full.accepted == 5 and "{full.holdup}" == "waiting for streets at byte 5 in b"
+  expect full.holdup is :checker(laggard) and laggard.document == Document { number: 1, name: "b" }
+
+  expect it.buffer.begin_document("c") == 2
+  it.buffer.end_input()
+  it.advance_both(13)
+  expect it.release().last() == record_of(2, "c", (13, 13), (13, 13))
 }
 
 test "a mark can't have bytes in two documents, but the other reasons come first" {
