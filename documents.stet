@@ -1,6 +1,11 @@
 // The documents of an export whose records aren't out yet.
 
+import ./labels { LabelIndex }
+
 pub data Document { number: Size, name: Text }
+
+// A checker and a label, by their positions among those that were added.
+pub type GroundIndex = (Size, LabelIndex)
 
 pub type Documents {
   // How many have begun. The last few of those are waiting, oldest first.
@@ -10,13 +15,17 @@ pub type Documents {
   pub readonly is_open: Bool = false,
 }
 
-type Entry { name: Text, start: Size }
+type Entry { name: Text, start: Size, grounds: Set<GroundIndex> = Set() }
 
 pub fn Documents.new() -> Documents { Documents {} }
 
 pub fn Documents.begin(edit self, name: Str, start: Size) {
   @waiting.push_back(Entry { name, start })
   @count += 1
+}
+
+pub fn Documents.add_ground(edit self, number: Size, ground: GroundIndex) {
+  @waiting[number - @closed()].grounds.add(ground)
 }
 
 // How many records are out, which is also the number of the oldest document that's waiting.
@@ -45,6 +54,12 @@ pub fn Documents.get(self, number: Size) -> Document {
 }
 
 pub fn Documents.start(self, number: Size) -> Size { @waiting[number - @closed()].start }
+
+pub fn Documents.grounds(self, number: Size) -> List<GroundIndex> {
+  var grounds = @waiting[number - @closed()].grounds.keys()
+  grounds.sort()
+  grounds
+}
 
 // Returns where the document after this one starts, if that has begun.
 pub fn Documents.next_start(self, number: Size) -> Size? {

@@ -36,5 +36,8 @@ fn Buffer.oldest_record(self) -> Record {
     old_span: Span { start: @documents.start(number), end: @released() },
     new_span: Span { start: @recorded.size, end: totals.size },
     label_count: totals.label_count - @recorded.label_count,
+    grounds: @documents.grounds(number).map(((checker, label)) => {
+      Ground { checker: @checker_at(checker), label: @labels.at(label) }
+    }),
   }
 }

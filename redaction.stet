@@ -118,7 +118,12 @@ pub data Record {
   new_span: Span,
   // How many labels came out.
   label_count: Size,
+  // Ordered by checker and then by label, as those were added.
+  grounds: List<Ground>,
 }
+
+// This checker marked something with this label, which may have lost to another.
+pub data Ground { checker: Checker, label: Label }
 
 pub type Written = all | stopped(Full)
 
@@ -324,8 +329,8 @@ pub fn Buffer.mark(edit self, checker: Checker, start: Int, end: Int, label: Lab
   // Accepting this would leave text showing whenever a caller passed a size in place of an end.
   if end <= start { fail :empty_range }
   @check_uncleared(checker, start, end)
-  if @has_documents() { @check_document(start, end) }
   mark = Mark { start, end, label: label.index }
+  if @has_documents() { @add_ground(checker, mark) }
   proof rules.after_mark(@outlet.sent, @ring.document, @marks.pushed, @labels, mark)
   @marks.push(mark)
 }
@@ -433,6 +438,10 @@ fn Buffer.check_input(self) fails Refusal {
   if @has_input_ended { fail :input_has_ended }
 }
 
+fn Buffer.checker_at(self, index: Size) -> Checker {
+  Checker { index, stamp: @cursors[index].stamp }
+}
+
 fn Buffer.has_checker(self, checker: Checker) -> Bool {
   @cursors.get(checker.index)?.stamp == checker.stamp
 }
@@ -448,9 +457,12 @@ fn Buffer.check_uncleared(self, checker: Checker, start: Int, end: Int) fails Re
   if end > @written() { fail :not_written }
 }
 
-fn Buffer.check_document(self, start: Size, end: Size) fails Refusal {
-  number = @documents.number_at(start)
-  if @documents.next_start(number) is some(next) and next < end { fail :in_two_documents }
+// A mark's ground is noted as it's made, since merging forgets the checkers and the labels that
+// lose.
+fn Buffer.add_ground(edit self, checker: Checker, mark: Mark) fails Refusal {
+  number = @documents.number_at(mark.start)
+  if @documents.next_start(number) is some(next) and next < mark.end { fail :in_two_documents }
+  @documents.add_ground(number, (checker.index, mark.label))
 }
 
 fn Buffer.view_at(self, offset: Size) -> View {
@@ -474,7 +486,7 @@ fn Buffer.view_at(self, offset: Size) -> View {
 
 fn Buffer.oldest_holdup(self) -> Holdup {
   index = @cursors.find_where(cursor => cursor.offset == @released()) else return :output
-  checker = Checker { index, stamp: @cursors[index].stamp }
+  checker = @checker_at(index)
   document = if @has_documents() {
     some(@documents.get(@documents.number_at(@released())))
   } else {

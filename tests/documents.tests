@@ -1,6 +1,6 @@
 // Many documents in one export, each with its own opening and record.
 
-import redaction { Buffer, Checker, Document, Event, Label, Record, Span }
+import redaction { Buffer, Checker, Document, Event, Ground, Label, Record, Span }
 import sim
 import tasks
 
@@ -28,6 +28,10 @@ fn Export.mark_name(edit self, start: Int, end: Int) { @buffer.mark(@names, star
 fn Export.mark_street(edit self, start: Int, end: Int) {
   @buffer.mark(@streets, start, end, @street)
 }
+
+fn Export.by_names(self) -> Ground { Ground { checker: @names, label: @name } }
+
+fn Export.by_streets(self) -> Ground { Ground { checker: @streets, label: @street } }
 
 fn Export.advance_both(edit self, offset: Int) {
   for checker in [@names, @streets] { @buffer.advance(checker, offset) }
@@ -60,9 +64,10 @@ fn record_of(
   from: (Size, Size),
   to: (Size, Size),
   label_count: Size = 0,
+  take grounds: List<Ground> = [],
 ) -> Seen {
   (old_span, new_span) = (Span { start: from.0, end: from.1 }, Span { start: to.0, end: to.1 })
-  :record(Record { number, name, old_span, new_span, label_count })
+  :record(Record { number, name, old_span, new_span, label_count, grounds })
 }
 
 fn two_letters() -> Export {
@@ -82,11 +87,11 @@ fn Export.two_letters_redacted(self) -> List<Seen> {
     :opening(0, "a.txt"),
     :piece("At "),
     :piece("[STREET]"),
-    record_of(0, "a.txt", (0, 14), (0, 11), 1),
+    record_of(0, "a.txt", (0, 14), (0, 11), 1, [@by_names(), @by_streets()]),
     :opening(1, "b.txt"),
     :piece("[NAME]"),
     :piece(" left"),
-    record_of(1, "b.txt", (14, 21), (11, 22), 1),
+    record_of(1, "b.txt", (14, 21), (11, 22), 1, [@by_names()]),
   ]
 }
 
@@ -173,11 +178,28 @@ test "a mark can't have bytes in two documents, but the other reasons come first
     :opening(0, "a"),
     :piece("Hi "),
     :piece("[NAME]"),
-    record_of(0, "a", (0, 6), (0, 9), 1),
+    record_of(0, "a", (0, 6), (0, 9), 1, [it.by_names()]),
     :opening(1, "b"),
     :piece("[NAME]"),
-    record_of(1, "b", (6, 10), (9, 15), 1),
+    record_of(1, "b", (6, 10), (9, 15), 1, [it.by_names()]),
   ]
+}
+
+test "grounds are in the order that their checkers and then their labels were added" {
+  var it = Export.new()
+  it.buffer.begin_document("a")
+  accounts = it.buffer.add_checker("accounts")
+  expect it.buffer.write("x") == :all
+  account = it.buffer.add_label("", priority: 3)
+  grounds = [it.names, it.streets, accounts].flat_map(checker => {
+    [it.name, it.street, account].map(label => Ground { checker, label })
+  })
+
+  for ground in reverse grounds { it.buffer.mark(ground.checker, 0, 1, ground.label) }
+  it.buffer.end_input()
+  it.advance_both(1)
+  it.buffer.advance(accounts, 1)
+  expect it.release().last() == record_of(0, "a", (0, 1), (0, 0), 1, grounds)
 }
 
 test "a document may be empty, and its name may be empty or repeat" {
@@ -208,7 +230,8 @@ test "a document may be longer than the ring, and its record waits for no furthe
   it.advance_both(7)
   expect it.release() == [:piece("[STREET]")]
   it.buffer.begin_document("b")
-  expect it.release() == [record_of(0, "a", (0, 7), (0, 8), 1), :opening(1, "b")]
+  expect it.release()
+    == [record_of(0, "a", (0, 7), (0, 8), 1, [it.by_names(), it.by_streets()]), :opening(1, "b")]
 }
 
 test "a document is refused wherever input is, and the first has to come before any" {
