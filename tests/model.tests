@@ -2,9 +2,10 @@
 
 import random
 import redaction {
-  Buffer, Checker, Holdup, Label, Laggard, OffsetMap, Refusal, Replacement, Span, View,
+  Buffer, Checker, Document, Event, Holdup, Label, Laggard, OffsetMap, Refusal, Replacement, Span,
+  View,
 }
-import ./plain { Part, Plain, PlainLabel, PlainMark }
+import ./plain { Part, Plain, PlainDocument, PlainEvent, PlainLabel, PlainMark, PlainRecord }
 
 // No label has a lower-case letter, and the document has nothing else.
 const labels: List<PlainLabel> = [
@@ -17,6 +18,7 @@ const labels: List<PlainLabel> = [
 // Each number is reduced to a choice that's allowed when its step is taken. The steps that try a
 // call aim at the edges of what's allowed, and are often refused.
 type Step =
+  | begin(u8)
   | write(u8)
   | fill(u8)
   | mark(u8, u8, u8, u8)
@@ -47,6 +49,7 @@ type Pair {
   checkers: List<Checker>,
   labels: List<Label>,
   output: List<u8> = [],
+  events: List<PlainEvent> = [],
   maps: List<OffsetMap> = [],
   has_ended: Bool = false,
 }
@@ -61,6 +64,7 @@ fn Pair.new(capacity: Int, window: Int, checker_count: Int, id: u32) -> Pair {
 
 fn Pair.take_step(edit self, step: Step) {
   match step {
+    :begin(size) => @begin("é".repeat(size % 3))
     :write(size) => @write(Int(size) % (@capacity + 3))
     :fill(size) => @fill(size)
     :mark(who, skip, size, label) => @mark(Int(who) % @checkers.size, skip, size, label)
@@ -91,6 +95,17 @@ fn Pair.take_step(edit self, step: Step) {
 
 fn letters(start: Int, size: Int) -> List<u8> {
   List.filled_by(size, i => u8(97 + (start + i) % 26))
+}
+
+fn Pair.begin(edit self, name: Str) {
+  if @has_ended {
+    expect @buffer.begin_document(name) fails :input_has_ended
+  } else if @plain.begun.is_empty() and not @plain.document.is_empty() {
+    expect @buffer.begin_document(name) fails :input_has_begun
+  } else {
+    expect @buffer.begin_document(name) == @plain.begun.size
+    @plain.begun.push(PlainDocument { name, start: @plain.document.size })
+  }
 }
 
 fn Pair.write(edit self, size: Int) {
@@ -137,8 +152,21 @@ fn Pair.mark(edit self, index: Int, skip: Int, size: Int, pick: Int) {
   if cursor == written { return }
   start = cursor + skip % (written - cursor)
   (end, label) = (min(start + 1 + size % 6, written), pick % labels.size)
-  @buffer.mark(@checkers[index], start, end, @labels[label])
-  @plain.marks.push(PlainMark { start, end, label })
+  @mark_range(index, start, end, label)
+}
+
+fn Pair.mark_range(edit self, index: Int, start: Int, end: Int, label: Int) {
+  refusal = refusal_of(() => @buffer.mark(@checkers[index], start, end, @labels[label]))
+  expect refusal == @mark_refusal(index, start, end)
+  if refusal is none {
+    @plain.marks.push(PlainMark { start, end, label, checker: index })
+  }
+}
+
+fn Pair.mark_refusal(self, index: Int, start: Int, end: Int) -> Refusal? {
+  if start >= end { return :empty_range }
+  if @refusal(index, start, end) is some(reason) { return reason }
+  if @plain.number_at(start) != @plain.number_at(end - 1) { :in_two_documents } else { none }
 }
 
 fn Pair.advance(edit self, index: Int, offset: Int) {
@@ -176,14 +204,7 @@ fn misread(reader: BadReader, edit space: [u8]) -> Int {
 }
 
 fn Pair.try_mark(edit self, index: Int, from: Edge, to: Edge) {
-  (start, end) = (@offset_of(from, index), @offset_of(to, index))
-  refusal = if start < end { @refusal(index, start, end) } else { some(Refusal.empty_range) }
-  if refusal is some(reason) {
-    expect refusal_of(() => @buffer.mark(@checkers[index], start, end, @labels[2])) == reason
-  } else {
-    @buffer.mark(@checkers[index], start, end, @labels[2])
-    @plain.marks.push(PlainMark { start, end, label: 2 })
-  }
+  @mark_range(index, @offset_of(from, index), @offset_of(to, index), label: 2)
 }
 
 fn Pair.try_advance(edit self, index: Int, edge: Edge) {
@@ -228,33 +249,69 @@ fn refusal_of(call: fn() fails Refusal) -> Refusal? {
 }
 
 fn Pair.release(edit self) {
-  @buffer.release(piece => {
-    expect (piece.label is none) == (piece.bytes.first() is some('a'..='z'))
-    @output.extend(piece.bytes)
-  })
-
+  @release_at_most(Int.max_value())
+  expect @events == @plain.events(@has_ended)
   expect @buffer.released() == @plain.cleared()
   expect @output == @plain.parts().flat_map(part => part.output)
 }
 
 // Releases to an output that fails after a few pieces.
 fn Pair.release_some(edit self, count: Int) {
-  var left = count
-  @buffer.release(piece => {
-    if left == 0 { fail Stop {} }
-    left -= 1
-    @output.extend(piece.bytes)
-  }) catch _ {}
-
+  @release_at_most(count) catch _ {}
+  expect @plain.events(@has_ended).first_items(@events.size) == @events
   expect @plain.parts().flat_map(part => part.output).starts_with(@output)
 }
+
+fn Pair.release_at_most(edit self, count: Int) {
+  var left = count
+  if @plain.begun.is_empty() {
+    @buffer.release(piece => accept(:piece(piece), edit left, edit @output))
+  } else {
+    @buffer.release_documents(event => {
+      accept(event, edit left, edit @output)
+      @events.append(as_plain(event, @checkers, @labels))
+    })
+  }
+}
+
+fn accept(event: Event, edit left: Int, edit output: List<u8>) {
+  if left == 0 { fail Stop {} }
+  left -= 1
+  :piece(piece) = event else return
+  expect (piece.label is none) == (piece.bytes.first() is some('a'..='z'))
+  output.extend(piece.bytes)
+}
+
+fn as_plain(event: Event, checkers: [Checker], handles: [Label]) -> List<PlainEvent> {
+  match event {
+    :opening(document) => [:opening(document.number, document.name)]
+    :piece(piece) if piece.label is some(label) => [:label(position(handles, label))]
+    :piece(piece) => piece.bytes.map(byte => PlainEvent.byte(byte))
+    :record(it) => [
+      :record(PlainRecord {
+        number: it.number,
+        name: it.name,
+        old_span: (it.old_span.start, it.old_span.end),
+        new_span: (it.new_span.start, it.new_span.end),
+        label_count: it.label_count,
+        grounds: it.grounds.map(ground => {
+          (position(checkers, ground.checker), position(handles, ground.label))
+        }),
+      }),
+    ]
+  }
+}
+
+fn position<T: Equal>(all: [T], one: T) -> Int { all.find(one) else panic("it was never added") }
 
 // Who should be named if the ring is full.
 fn Pair.holdup(self) -> Holdup {
   cursor = @plain.cleared()
   if cursor > @buffer.released() { return :output }
   index = @plain.cursors.find(cursor) else panic("someone is the slowest")
-  :checker(Laggard { checker: @checkers[index], name: "checker {index}", cursor })
+  number = @plain.number_at(cursor)
+  document = number.map(it => Document { number: it, name: @plain.begun[it].name })
+  :checker(Laggard { checker: @checkers[index], name: "checker {index}", cursor, document })
 }
 
 fn Pair.check_state(self) {
@@ -264,19 +321,23 @@ fn Pair.check_state(self) {
   expect @buffer.holdup() == if is_full { some(@holdup()) } else { none }
 
   expect @buffer.cleared() == @plain.cleared()
-  expect @buffer.is_done() == (@has_ended and @buffer.released() == written)
+  are_records_out = @events.count(event => event is :record(_)) == @plain.begun.size
+  expect @buffer.is_done() == (@has_ended and @buffer.released() == written and are_records_out)
   for index, cursor in @plain.cursors { @check_view(@buffer.view(@checkers[index]), cursor) }
 }
 
 fn Pair.check_view(self, view: View, offset: Int) {
-  rest = @plain.document[offset..]
+  number = @plain.number_at(offset)
+  end = @plain.end_of(number else 0, @has_ended)
+  rest = @plain.document[offset..end else @plain.document.size]
   expect view.start == offset and rest.starts_with(view.bytes)
   expect view.bytes.size >= min(@window, rest.size)
-  expect view.is_last == (@has_ended and view.bytes.size == rest.size)
+  expect view.document == number and view.is_last == (end == offset + view.bytes.size)
+  expect view.ends_input() == (@has_ended and offset + view.bytes.size == @plain.document.size)
 }
 
 fn Pair.finish(edit self) {
-  @buffer.end_input()
+  @take_step(:end_input)
   for index in 0..@checkers.size { @advance(index, @plain.document.size) }
   @release()
   expect @buffer.is_done()
@@ -316,6 +377,17 @@ test "it agrees with the plain version" (
   pair.finish()
 }
 
+test "it agrees with the plain version once a document has begun" (
+  capacity: Capacity,
+  count: CheckerCount,
+  steps: [Step],
+) {
+  var pair = Pair.new(capacity, window: (capacity + 1) / 2, count, id: 1)
+  pair.begin("first")
+  for step in steps { pair.take_step(step) }
+  pair.finish()
+}
+
 fn random_step(edit rng: random.Rng) -> Step {
   [a, b, c, d] = List.filled_by(4, _ => u8(rng.below(256))) else panic("there are four")
   (from, to) = (Edge.all[Int(b) % Edge.all.size], Edge.all[Int(c) % Edge.all.size])
@@ -335,10 +407,18 @@ fn random_step(edit rng: random.Rng) -> Step {
   }
 }
 
-fn run_long(capacity: Int, checker_count: Int, seed: Int) {
+// With a `document_steps`, a document begins at first, and then about once in that many steps.
+fn run_long(capacity: Int, checker_count: Int, seed: Int, document_steps: Int? = none) {
   var rng = random.new(seed)
   var pair = Pair.new(capacity, window: 1 + rng.below(capacity), checker_count, id: u32(seed))
-  for _ in 0..270 { pair.take_step(random_step(edit rng)) }
+  for at in 0..270 {
+    if document_steps is some(steps) and (at == 0 or rng.below(steps) == 0) {
+      pair.take_step(:begin(u8(rng.below(256))))
+    }
+
+    pair.take_step(random_step(edit rng))
+  }
+
   pair.take_step(:end_input)
   for _ in 0..20 { pair.take_step(random_step(edit rng)) }
   pair.finish()
@@ -347,6 +427,10 @@ fn run_long(capacity: Int, checker_count: Int, seed: Int) {
 // Generated lists are short, so these runs are the ones that go round the ring many times.
 test "it agrees with the plain version on long runs" (capacity: Capacity, seed: u32) {
   run_long(capacity, checker_count: 1 + seed % 3, seed)
+}
+
+test "it agrees with the plain version on many documents" (capacity: Capacity, seed: u32) {
+  run_long(capacity, checker_count: 1 + seed % 3, seed, document_steps: [2, 6, 15, 60][seed % 4])
 }
 
 test "it agrees with the plain version with many checkers" {

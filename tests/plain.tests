@@ -2,7 +2,20 @@
 // no code with the package.
 
 pub data PlainLabel { text: Text, priority: Int }
-pub data PlainMark { start: Int, end: Int, label: Int }
+pub data PlainMark { start: Int, end: Int, label: Int, checker: Int }
+pub data PlainDocument { name: Text, start: Int }
+
+// A ground is a checker and a label.
+pub data PlainRecord {
+  number: Int,
+  name: Text,
+  old_span: (Int, Int),
+  new_span: (Int, Int),
+  label_count: Int,
+  grounds: List<(Int, Int)>,
+}
+
+pub type PlainEvent = opening(Int, Text) | byte(u8) | label(Int) | record(PlainRecord)
 
 // One unmarked byte, or one range that's hidden behind a label.
 pub data Part { start: Int, end: Int, output: List<u8>, label: Int? }
@@ -12,6 +25,7 @@ pub data Plain {
   cursors: List<Int>,
   document: List<u8> = [],
   marks: List<PlainMark> = [],
+  begun: List<PlainDocument> = [],
 }
 
 pub fn Plain.cleared(self) -> Int { @cursors.min() else panic("there is always a checker") }
@@ -32,4 +46,61 @@ pub fn Plain.parts(self) -> List<Part> {
   }
 
   parts
+}
+
+pub fn Plain.number_at(self, offset: Int) -> Int? {
+  @begun.find_last_where(document => document.start <= offset)
+}
+
+// Where a document ends, if it has.
+pub fn Plain.end_of(self, number: Int, has_input_ended: Bool) -> Int? {
+  if @begun.get(number + 1) is some(next) { return next.start }
+  if has_input_ended { @document.size } else { none }
+}
+
+// Everything that the documents should have given once all that's ready has been released.
+pub fn Plain.events(self, has_input_ended: Bool) -> List<PlainEvent> {
+  var events = List<PlainEvent>(), new_start = 0
+  for number, PlainDocument { name, start } in @begun {
+    known_end = @end_of(number, has_input_ended)
+    alone = @cut_out(start, known_end else @document.size)
+    parts = alone.parts()
+    events.push(:opening(number, name))
+    for part in parts {
+      events.push(if part.label is some(label) { :label(label) } else { :byte(part.output[0]) })
+    }
+
+    end = known_end else break
+    if end > @cleared() { break }
+    new_end = new_start + parts.sum(part => part.output.size)
+    var grounds = alone.marks.map(mark => (mark.checker, mark.label)).sorted()
+    grounds.dedup()
+    events.push(:record(PlainRecord {
+      number,
+      name,
+      old_span: (start, end),
+      new_span: (new_start, new_end),
+      label_count: parts.count(part => part.label is not none),
+      grounds,
+    }))
+
+    new_start = new_end
+  }
+
+  events
+}
+
+// One document and its marks, as if it had a buffer of its own.
+fn Plain.cut_out(self, start: Int, end: Int) -> Plain {
+  marks = @marks.filter(mark => start <= mark.start < end)
+  Plain {
+    labels: @labels,
+    cursors: [min(@cleared(), end) - start],
+    document: @document[start..end],
+    marks: marks.map(mark => PlainMark {
+      ..mark,
+      start: mark.start - start,
+      end: mark.end - start,
+    }),
+  }
 }
