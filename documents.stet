@@ -1,6 +1,8 @@
 // The documents of an export whose records aren't out yet.
 
+import hint
 import ./labels { LabelIndex }
+import ./packing { Mark }
 
 pub data Document { number: Size, name: Text }
 
@@ -24,8 +26,14 @@ pub fn Documents.begin(edit self, name: Str, start: Size) {
   @count += 1
 }
 
-pub fn Documents.add_ground(edit self, number: Size, ground: GroundIndex) {
-  @waiting[number - @closed()].grounds.add(ground)
+// Notes a mark's ground, or returns false if the mark has bytes in two documents. This can't wait
+// for the release, since merging forgets the checkers and the labels that lose.
+pub fn Documents.add_ground(edit self, checker: Size, mark: Mark) -> Bool {
+  hint.no_inline()
+  number = @number_at(mark.start)
+  if @next_start(number) is some(next) and next < mark.end { return false }
+  @waiting[number - @closed()].grounds.add((checker, mark.label))
+  true
 }
 
 // How many records are out, which is also the number of the oldest document that's waiting.

@@ -7,6 +7,7 @@ pub module
 
 part promises, records, releasing
 
+import hint
 import ./documents { Documents }
 import ./labels { Labels }
 import ./marks { MarkQueue }
@@ -330,7 +331,13 @@ pub fn Buffer.mark(edit self, checker: Checker, start: Int, end: Int, label: Lab
   if end <= start { fail :empty_range }
   @check_uncleared(checker, start, end)
   mark = Mark { start, end, label: label.index }
-  if @has_documents() { @add_ground(checker, mark) }
+  if @has_documents() {
+    // This is kept out of line and edits just one field, or it would slow a caller's loop of marks
+    // even with no documents.
+    hint.cold_path()
+    if not @documents.add_ground(checker.index, mark) { fail :in_two_documents }
+  }
+
   proof rules.after_mark(@outlet.sent, @ring.document, @marks.pushed, @labels, mark)
   @marks.push(mark)
 }
@@ -457,14 +464,6 @@ fn Buffer.check_uncleared(self, checker: Checker, start: Int, end: Int) fails Re
   if end > @written() { fail :not_written }
 }
 
-// A mark's ground is noted as it's made, since merging forgets the checkers and the labels that
-// lose.
-fn Buffer.add_ground(edit self, checker: Checker, mark: Mark) fails Refusal {
-  number = @documents.number_at(mark.start)
-  if @documents.next_start(number) is some(next) and next < mark.end { fail :in_two_documents }
-  @documents.add_ground(number, (checker.index, mark.label))
-}
-
 fn Buffer.view_at(self, offset: Size) -> View {
   bytes = @ring.view(offset)
   view = View {
@@ -473,12 +472,21 @@ fn Buffer.view_at(self, offset: Size) -> View {
     is_last: @has_input_ended and offset + bytes.size == @written(),
   }
 
-  if not @has_documents() { return view }
+  if @has_documents() {
+    hint.cold_path()
+    return @within_document(view)
+  }
 
-  document = @documents.number_at(offset)
-  if @documents.next_start(document) is some(end) and end <= offset + bytes.size {
+  view
+}
+
+// Numbers a view, and stops it where its document ends.
+fn Buffer.within_document(self, view: View) -> View {
+  document = @documents.number_at(view.start)
+  if @documents.next_start(document) is some(end) and end <= view.start + view.bytes.size {
+    bytes = view.bytes[..end - view.start]
     ends_only_document = not @has_input_ended or end < @written()
-    View { ..view, bytes: bytes[..end - offset], is_last: true, document, ends_only_document }
+    View { ..view, bytes, is_last: true, document, ends_only_document }
   } else {
     View { ..view, document }
   }
