@@ -18,7 +18,7 @@ TooLong is Shown {
 data Found { start: Size, end: Size }
 
 // What a checker made of one view: the ranges to hide, and the offset that it has cleared up to.
-data Findings { hide: List<Found>, cleared: Size }
+pub data Findings { hide: List<Found>, cleared: Size }
 
 // Gives one checker a turn. Its marks go in before its cursor moves past them.
 pub fn apply(

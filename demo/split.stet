@@ -1,0 +1,110 @@
+// Runs each file in a folder through one buffer, as a document of its own. Document N is saved as
+// N.txt in another folder, and its line of the log is printed once that file is complete.
+
+import io
+import json
+import redaction { Buffer, Checker, Label, Record, View }
+import ./checkers {
+  Findings, apply, find_names, find_words, is_account, is_address, is_address_byte, window,
+}
+
+const capacity = 1 << 20
+
+table Secret | label: Str  | priority: Int {
+  clients    | "[CLIENT]"  | 1
+  emails     | "[EMAIL]"   | 3
+  accounts   | "[ACCOUNT]" | 2
+}
+
+type Export {
+  buffer: Buffer,
+  clients: List<List<u8>>,
+  // Both of these are in the order of `Secret.all`.
+  checkers: List<Checker>,
+  labels: List<Label>,
+  folder: Path,
+  // The file of the document that's coming out.
+  file: io.File? = none,
+}
+
+fn main() -> u8 {
+  args = Env.args()
+  [source, target, ..] = args else {
+    Log.line("usage: split FROM_FOLDER TO_FOLDER [CLIENT...]")
+    return 2
+  }
+
+  clients = args[2..].map(name => name.exact_bytes())
+  if clients.any(name => not 1 <= name.size <= window) {
+    Log.line("a client's name has to be from 1 to {window} bytes long")
+    return 2
+  }
+
+  names = io.list_names("{source}")
+  io.make_folders("{target}")
+  var split = Export.new(clients, "{target}")
+  for name in names {
+    split.buffer.begin_document(name)
+    io.open("{source}/{name}").read_with(bytes => split.write(bytes))
+  }
+
+  split.buffer.end_input()
+  while not split.buffer.is_done() { split.check_and_release() }
+  0
+}
+
+fn Export.new(take clients: List<List<u8>>, take folder: Path) -> Export {
+  // If your program makes more than one buffer, count them and give each a new id.
+  var buffer = Buffer.new(capacity, window, id: 1)
+  handles = Secret.all.map(secret => buffer.add_checker(secret.name))
+  labels = Secret.all.map(secret => buffer.add_label(secret.label, secret.priority))
+  Export { buffer, clients, checkers: handles, labels, folder }
+}
+
+// All of these bytes have to be in before the next document begins, or they'd become part of it.
+fn Export.write(edit self, bytes: [u8]) {
+  var accepted = 0
+  while @buffer.write(bytes[accepted..]) is :stopped(full) {
+    accepted += full.accepted
+    @check_and_release()
+  }
+}
+
+// A view stops at the end of its document, so each checker gets through at most one.
+fn Export.check_and_release(edit self) {
+  for index, secret in Secret.all {
+    apply(edit @buffer, @checkers[index], @labels[index], view => find(secret, view, @clients))
+  }
+
+  @buffer.release_documents(event => match event {
+    // A file is named by its number, since a name may repeat, or be a secret itself.
+    :opening(document) => @file = io.create_new("{@folder}/{document.number}.txt", replacing: none)
+    :piece(piece) => (@file else panic("the opening came first")).add(piece.bytes)
+    :record(record) => {
+      (@file.take() else panic("the opening came first")).close()
+      Console.print(log_line(record, @checkers, @labels))
+    }
+  })
+
+  _ = @buffer.take_map()  // It would grow with the export, and the records don't need it.
+}
+
+fn find(secret: Secret, view: View, clients: [List<u8>]) -> Findings {
+  match secret {
+    :clients => find_names(view, clients)
+    :emails => find_words(view, is_address_byte, is_address)
+    :accounts => find_words(view, u8.is_digit, is_account)
+  }
+}
+
+fn log_line(record: Record, handles: [Checker], labels: [Label]) -> Text {
+  grounds = record.grounds.map(ground => {
+    checker = handles.find(ground.checker) else panic("the checker was added")
+    label = labels.find(ground.label) else panic("the label was added")
+    "{Secret.all[checker].name} {Secret.all[label].label}"
+  })
+
+  // A name can be any text, so it's quoted, or it could pass for another line of the log.
+  "{record.number}.txt {json.encode(record.name)}: {record.label_count} hidden"
+    + if grounds.is_empty() { "" } else { " by {grounds.join(", ")}" }
+}

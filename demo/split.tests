@@ -1,0 +1,55 @@
+import system { FakeDisk, FakeEnv, FakeLog, FakeStdout }
+
+with Fs, Disk, FileInfo, FileControl = FakeDisk.new(), Log = FakeLog.new()
+
+// Returns the exit code and the log.
+fn run(arguments: List<Text>) -> (Int, Text) {
+  var stdout = FakeStdout.new()
+  code = with Env = FakeEnv { arguments }, Console = edit stdout { main() }
+  (Int(code), stdout.out.utf8_lossy())
+}
+
+fn put(path: Str, text: Str) { Fs.files[path] = copy text.bytes }
+
+test "each document gets a file of its own, and a line of the log" {
+  put("in/a", "Thanks")
+  put("in/b", "ann@x.org wrote")
+  put("in/c\n", "")
+  put("in/d", "Ann Lee@x.org paid 12345678")
+  (code, log) = run(["in", "out", "Ann Lee"])
+  expect code == 0
+    and log.lines() == [
+      `0.txt "a": 0 hidden`,
+      `1.txt "b": 1 hidden by emails [EMAIL]`,
+      `2.txt "c\n": 0 hidden`,
+      `3.txt "d": 2 hidden by clients [CLIENT], emails [EMAIL], accounts [ACCOUNT]`,
+    ]
+
+  for number, text in ["Thanks", "[EMAIL] wrote", "", "[EMAIL] paid [ACCOUNT]"] {
+    expect Fs.files["out/{number}.txt"] == text
+  }
+}
+
+test "a document may end anywhere near the end of the ring, or long after it" {
+  filler = ".".repeat(each(capacity - 9, capacity - 8, capacity - 7, capacity + 70_000))
+  put("in/a", "{filler} Ann Lee")
+  put("in/b", "Ann Lee left")
+  expect run(["in", "out", "Ann Lee"]).0 == 0
+  expect Fs.files["out/0.txt"] == "{filler} [CLIENT]" and Fs.files["out/1.txt"] == "[CLIENT] left"
+}
+
+test "an export may have no documents" {
+  io.make_folders("in")
+  expect run(["in", "out"]) == (0, "")
+}
+
+test "it never writes over a file" {
+  put("in/a", "new")
+  put("out/0.txt", "old")
+  expect run(["in", "out"]) == (1, "")
+  expect Fs.files["out/0.txt"] == "old"
+}
+
+test "it needs two folders, and refuses an empty name" {
+  expect run(["in"]) == (2, "") and run(["in", "out", ""]) == (2, "")
+}
