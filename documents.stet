@@ -15,41 +15,77 @@ pub type Documents {
   waiting: Deque<Entry> = Deque(),
   // Whether the opening of the oldest one is out.
   pub readonly is_open: Bool = false,
+  // For proofs: the start and the name of every document that has ever begun.
+  pub readonly starts: ProofOnly<List<Size>> = proof_only([]),
+  pub readonly names: ProofOnly<List<Text>> = proof_only([]),
 }
+  claim @waiting.size <= @count and @count == @starts.size == @names.size
+  claim @waiting.size > 0 or not @is_open
+  claim @count == 0 or @starts[0] == 0
+  claim every later in 0..@count {
+    every earlier in 0..later { @starts[earlier] <= @starts[later] }
+  }
+  claim every number in @closed()..@count {
+    @entry(number).start == @starts[number] and @entry(number).name == @names[number]
+  }
 
 type Entry { name: Text, start: Size, grounds: Set<GroundIndex> = Set() }
 
 pub fn Documents.new() -> Documents { Documents {} }
 
 pub fn Documents.begin(edit self, name: Str, start: Size) {
-  @waiting.push_back(Entry { name, start })
+  proved require (@count > 0 or start == 0) and every earlier in @starts { earlier <= start }
+  claim @starts == old @starts + [start] and @closed() == (old self).closed()
+  claim (old @names).is_prefix_of(@names) and @names[old @count] == name
+
+  entry = Entry { name, start }
+  (@starts, @names) = (proof_only(@starts + [start]), proof_only(@names + [entry.name]))
+  @waiting.push_back(entry)
   @count += 1
 }
 
 // Notes a mark's ground, or returns false if the mark has bytes in two documents. This can't wait
 // for the release, since merging forgets the checkers and the labels that lose.
 pub fn Documents.add_ground(edit self, checker: Size, mark: Mark) -> Bool {
+  proved require @can_find(mark.start)
+  claim result == @is_in_one(mark.start, mark.end) and @closed() == (old self).closed()
+  claim result or identical(self, old self)
+
   hint.no_inline()
   number = @number_at(mark.start)
   if @next_start(number) is some(next) and next < mark.end { return false }
-  @waiting[number - @closed()].grounds.add((checker, mark.label))
+  @entry(number).grounds.add((checker, mark.label))
   true
 }
 
 // How many records are out, which is also the number of the oldest document that's waiting.
 pub fn Documents.closed(self) -> Size { @count - @waiting.size }
 
-pub fn Documents.open_oldest(edit self) { @is_open = true }
+pub fn Documents.open_oldest(edit self) {
+  proved require @closed() < @count
+
+  @is_open = true
+}
 
 pub fn Documents.close_oldest(edit self) {
+  proved require @is_open
+  claim @closed() == (old self).closed() + 1
+
   @waiting.pop_front()
   @is_open = false
 }
 
 // Returns the number of the last document that began at or before `offset`.
 pub fn Documents.number_at(self, offset: Size) -> Size {
+  proved require @can_find(offset)
+  claim @owns(result, offset)
+
   var low = @closed(), high = @count
   while low < high {
+    invariant @closed() <= low <= high <= @count
+    invariant (low == 0 or @starts[low - 1] <= offset)
+      and (high == @count or offset < @starts[high])
+
     middle = low + (high - low) / 2
     if @start(middle) <= offset { low = middle + 1 } else { high = middle }
   }
@@ -58,13 +94,13 @@ pub fn Documents.number_at(self, offset: Size) -> Size {
 }
 
 pub fn Documents.get(self, number: Size) -> Document {
-  Document { number, name: @waiting[number - @closed()].name }
+  Document { number, name: @entry(number).name }
 }
 
-pub fn Documents.start(self, number: Size) -> Size { @waiting[number - @closed()].start }
+pub fn Documents.start(self, number: Size) -> Size { @entry(number).start }
 
 pub fn Documents.grounds(self, number: Size) -> List<GroundIndex> {
-  var grounds = @waiting[number - @closed()].grounds.keys()
+  var grounds = @entry(number).grounds.keys()
   grounds.sort()
   grounds
 }
@@ -74,9 +110,23 @@ pub fn Documents.next_start(self, number: Size) -> Size? {
   if number + 1 < @count { @start(number + 1) } else { none }
 }
 
+fn Documents.entry(self, number: Size) -> edit Entry { @waiting[number - @closed()] }
+
 // Claims are written in terms of these definitions, which are never compiled.
 
 // Whether no document begins inside this range.
 pub spec fn Documents.is_in_one(self, start: Int, end: Int) -> Bool {
-  every at in 0..@waiting.size { not start < @waiting[at].start < end }
+  every each in @starts { not start < each < end }
+}
+
+// Whether this is the last document that began at or before the offset.
+pub spec fn Documents.owns(self, number: Int, offset: Int) -> Bool {
+  0 <= number < @starts.size
+    and @starts[number] <= offset
+    and (number + 1 == @starts.size or offset < @starts[number + 1])
+}
+
+// Whether a search among the waiting documents is enough to tell which one owns the offset.
+pub spec fn Documents.can_find(self, offset: Int) -> Bool {
+  @closed() == 0 or @starts[@closed() - 1] <= offset
 }

@@ -37,6 +37,11 @@ pub spec fn Outlet.old_end(self) -> Int { old_end_of(@sent) }
 // How long the output is.
 pub spec fn Outlet.new_end(self) -> Int { new_end_of(@sent) }
 
+// Whether the first `count` pieces stand for just the bytes before `offset`.
+pub spec fn Outlet.was_at(self, count: Int, offset: Int) -> Bool {
+  0 <= count <= @sent.size and old_end_of(@sent[..count]) == offset
+}
+
 pub spec fn Outlet.next(self, piece: Piece, end: Int) -> Sent {
   Sent { bytes: piece.bytes, label: piece.label, start: @old_end(), end, new_start: @new_end() }
 }

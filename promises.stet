@@ -49,9 +49,28 @@ internal proof fn Buffer.never_holds_a_piece_back(self) {
   claim @outlet.old_end() == @released()
 }
 
-// A caller that stops at `is_done` has had all of the output.
+// A caller that stops at `is_done` has had all of the output, and every record.
 internal proof fn Buffer.is_never_done_early(self) {
-  claim @is_done() == (@has_input_ended and @outlet.old_end() == @ring.document.size)
+  claim @is_done()
+    == (@has_input_ended
+      and @outlet.old_end() == @ring.document.size
+      and @documents.closed() == @documents.starts.size)
+}
+
+// A piece comes after a document's opening if it's from there on, and is otherwise wholly before
+// that document. So no piece spans two documents, or comes out as part of the wrong one.
+internal proof fn Buffer.never_mixes_documents(self, number: Size, at: Size) {
+  require number < @documents.starts.size, at < @outlet.sent.size
+  claim if @openings.get(number) is some(Opened { pieces }) and pieces <= at {
+    @documents.starts[number] <= @outlet.sent[at].start
+  } else {
+    @outlet.sent[at].end <= @documents.starts[number]
+  }
+
+  if @openings.get(number) is some(Opened { pieces }) {
+    if 0 < pieces <= at { @outlet.keeps_order(pieces - 1, at) }
+    if at < pieces - 1 { @outlet.keeps_order(at, pieces - 1) }
+  }
 }
 
 // `from` is an offset in the document, and `to` is one in the output.

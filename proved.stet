@@ -4,8 +4,8 @@ import ./outlet { Outlet, Piece }
 import ./redaction { Buffer, Filled, Label, OffsetMap }
 import ./stamps { stamp_of }
 
-// A function that takes a closure is proved for the closures that it's given. These ports let the
-// two below answer anything, or fail, at any call.
+// A function that takes a closure is proved for the closures that it's given. These ports let
+// those below answer anything, or fail, at any call.
 pub port Source {
   next_byte() -> u8
   count() -> Int?
@@ -13,6 +13,7 @@ pub port Source {
 
 pub port Sink {
   accepts(bytes: [u8]) -> Bool
+  accepts_event() -> Bool
 }
 
 pub data Broken {}
@@ -52,6 +53,17 @@ export fn release_to_any_sink(edit buffer: Buffer) fails Broken {
   claim terminates
 
   buffer.release(piece => if not Sink.accepts(piece.bytes) { fail Broken {} })
+}
+
+// With documents, the only other ways out are an opening and a record, which are each offered once.
+claim before Sink.accepts_event() inside Outlet.send,
+  Buffer.release_opening,
+  Buffer.release_record { not Sink.accepts_event called }
+
+export fn release_documents_to_any_sink(edit buffer: Buffer) fails Broken {
+  claim terminates
+
+  buffer.release_documents(_ => if not Sink.accepts_event() { fail Broken {} })
 }
 
 // The outlet passes a piece on once, as it is, and passes back any failure.

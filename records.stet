@@ -5,23 +5,47 @@ part of redaction
 // How much has come out, in bytes and in labels.
 data Totals { size: Size = 0, label_count: Size = 0 }
 
+// An opening came out after this many pieces.
+spec data Opened { pieces: Int }
+
 fn Buffer.totals(self) -> Totals {
   Totals { size: @map.new_span.end, label_count: @taken_label_count + @map.replacements.size }
 }
 
 // Returns where the oldest waiting document ends, if there is one and it has ended.
 fn Buffer.oldest_document_end(self) -> Size? {
+  claim every offset: Size {
+    (result == offset)
+      == (@documents.closed() < @documents.count and @ends_at(@documents.closed(), offset))
+  }
+
   if @documents.closed() == @documents.count { return none }
   if @documents.next_start(@documents.closed()) is some(start) { return start }
   if @has_input_ended { @written() } else { none }
 }
 
 fn Buffer.release_opening<E>(edit self, emit: fn(Event) fails E) fails E {
+  proved require @documents.closed() < @documents.count and not @documents.is_open
+  claim if succeeds { @documents.is_open } else { identical(self, old self) }
+  claim @documents.closed() == (old @documents).closed()
+
   emit(:opening(@documents.get(@documents.closed())))
   @documents.open_oldest()
+  @openings = proof_only(@openings + [Opened { pieces: @outlet.sent.size }])
 }
 
 fn Buffer.release_record<E>(edit self, emit: fn(Event) fails E) fails E {
+  proved require @documents.is_open and @ends_at(@documents.closed(), @released())
+  claim if succeeds {
+    @documents.closed() == (old @documents).closed() + 1
+  } else {
+    identical(self, old self)
+  }
+
+  // No label of this document is still waiting.
+  claim @outlet.old_end() == @released()
+
+  prove not merging.is_crossed(@released(), @marks.pushed)
   emit(:record(@oldest_record()))
   @documents.close_oldest()
   @recorded = @totals()

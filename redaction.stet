@@ -36,6 +36,8 @@ pub unique type Buffer {
   documents: Documents = Documents.new(),
   // How much had come out at the last record.
   recorded: Totals = Totals {},
+  // For proofs: each opening that has come out.
+  openings: ProofOnly<List<Opened>> = proof_only([]),
 }
   // Each piece that has come out is right, even in view of all that has been marked since.
   claim are_right(@outlet.sent, @ring.document, @marks.pushed, @labels)
@@ -54,6 +56,26 @@ pub unique type Buffer {
   // Every checker and label has the stamp that this buffer's id gives it.
   claim every cursor in @cursors { cursor.stamp == stamp_of(@id, cursor.name) }
   claim @labels.are_stamped_by(@id)
+  // No mark is in two documents.
+  claim every start in @documents.starts { start <= @ring.end }
+  claim every mark in @marks.pushed { @documents.is_in_one(mark.start, mark.end) }
+  // The output is in the oldest document that's waiting, and only moves while that one is open.
+  claim @may_free_up_to(@ring.start)
+  claim @documents.starts.get(@documents.closed()) is none
+    or @documents.starts[@documents.closed()] <= @outlet.old_end()
+  claim if 0 < @documents.count == @documents.closed() {
+    @has_input_ended and @ring.start == @ring.end
+  }
+  // Each opening came out once, just where its document starts.
+  claim @openings.size == @documents.closed() + Int(@documents.is_open)
+  claim every number, it in @openings { @outlet.was_at(it.pieces, @documents.starts[number]) }
+  // Only `begin_document` adds a document, and only `release_documents` opens or closes one.
+  claim every pub method except [begin_document] {
+    @documents.starts == old @documents.starts and @documents.names == old @documents.names
+  }
+  claim every pub method except [release_documents] {
+    @openings == old @openings and @documents.closed() == (old @documents).closed()
+  }
   // Only `mark` adds a mark, and none is ever forgotten.
   claim every pub method except [mark] { @marks.pushed == old @marks.pushed }
   claim every pub method except [mark, release, release_documents] { identical(@marks, old @marks) }
@@ -234,6 +256,11 @@ pub fn Buffer.add_label(edit self, text: [u8], priority: Int) -> Label {
 pub fn Buffer.begin_document(edit self, name: Str) -> ignorable Size fails Refusal {
   claim succeeds == ((old self).takes_input() and (old @documents.count > 0 or @written() == 0))
   claim if succeeds { result == old @documents.count } else { identical(self, old self) }
+  claim if succeeds {
+    @documents.starts == old @documents.starts + [@written()] and @documents.names[result] == name
+  }
+
+  claim (old @documents.names).is_prefix_of(@documents.names)
 
   @check_input()
   if not @has_documents() and @written() > 0 { fail :input_has_begun }
@@ -378,8 +405,16 @@ pub fn Buffer.release_documents<E>(edit self, emit: fn(Event) fails E) fails E {
   claim if succeeds { @released() == @cleared() }
   claim (old @outlet.sent).is_prefix_of(@outlet.sent)
 
+  // No opening or record that's ready is left behind.
+  claim if succeeds and @documents.closed() < @documents.count {
+    @documents.is_open and not @ends_at(@documents.closed(), @released())
+  }
+
   cleared = @cleared()
   loop {
+    invariant @only_frees(old self) and @released() <= cleared
+    decreases @documents.count - @documents.closed()
+
     if @documents.closed() < @documents.count and not @documents.is_open { @release_opening(emit) }
     end = @oldest_document_end()
     @release_up_to(min(end else cleared, cleared), piece => emit(:piece(piece)))
@@ -465,6 +500,8 @@ fn Buffer.check_uncleared(self, checker: Checker, start: Int, end: Int) fails Re
 }
 
 fn Buffer.view_at(self, offset: Size) -> View {
+  claim result.start == offset and @is_true_view(result)
+
   bytes = @ring.view(offset)
   view = View {
     bytes,
@@ -482,6 +519,8 @@ fn Buffer.view_at(self, offset: Size) -> View {
 
 // Numbers a view, and stops it where its document ends.
 fn Buffer.within_document(self, view: View) -> View {
+  proved require @documents.can_find(view.start)
+
   document = @documents.number_at(view.start)
   if @documents.next_start(document) is some(end) and end <= view.start + view.bytes.size {
     bytes = view.bytes[..end - view.start]
@@ -521,14 +560,36 @@ spec fn Buffer.is_held_up_by(self, holdup: Holdup) -> Bool {
         and named.name == laggard.name
         and named.offset == laggard.cursor == @ring.start
         and every earlier in @cursors[..laggard.checker.index] { earlier.offset > @ring.start }
+        and if laggard.document is some(it) {
+          @documents.owns(it.number, laggard.cursor) and it.name == @documents.names[it.number]
+        } else {
+          @documents.starts.is_empty()
+        }
     }
     :output => every cursor in @cursors { cursor.offset > @ring.start }
   }
 }
 
 spec fn Buffer.is_true_view(self, view: View) -> Bool {
+  end = view.start + view.bytes.size
   @ring.shows(view.start, view.bytes)
     and (view.is_last or view.bytes.size >= min(@ring.window(), @ring.end - view.start))
-    and (@has_documents() or view.is_last == view.ends_input())
-    and view.ends_input() == (@has_input_ended and view.start + view.bytes.size == @ring.end)
+    and view.ends_input() == (@has_input_ended and end == @ring.end)
+    and @documents.is_in_one(view.start, end)
+    and if view.document is some(number) {
+      @documents.owns(number, view.start) and view.is_last == @ends_at(number, end)
+    } else {
+      @documents.starts.is_empty() and view.is_last == view.ends_input()
+    }
+}
+
+// Whether the document is known to end at this offset.
+spec fn Buffer.ends_at(self, number: Int, offset: Int) -> Bool {
+  if @documents.starts.get(number + 1) is some(next) { return offset == next }
+  @has_input_ended and offset == @ring.end
+}
+
+// Whether the opening is out of each document that starts before this offset.
+spec fn Buffer.may_free_up_to(self, offset: Int) -> Bool {
+  if @documents.starts.get(@openings.size) is some(start) { offset <= start } else { true }
 }

@@ -4,8 +4,12 @@ part of redaction
 
 // Releases the bytes before `cleared`. The checkers may all be further on than that.
 inline fn Buffer.release_up_to<E>(edit self, cleared: Size, emit: fn(Piece) fails E) fails E {
+  proved require cleared <= @written() and every cursor in @cursors { cleared <= cursor.offset }
+  proved require @released() <= cleared and @may_free_up_to(cleared)
+  claim @only_frees(old self) and if succeeds { @released() == cleared }
+
   while @released() < cleared {
-    invariant @only_frees(old self)
+    invariant @only_frees(old self) and @released() <= cleared
     decreases cleared - @released()
 
     @marks.settle(cleared, @labels)
@@ -24,8 +28,8 @@ fn Buffer.has_batch(self, cleared: Size) -> Bool {
 // Does the work of many calls of `release_piece`, but frees the ring's bytes once, at the end.
 fn Buffer.release_batch<E>(edit self, cleared: Size, emit: fn(Piece) fails E) fails E {
   proved require every cursor in @cursors { cleared <= cursor.offset }
-  proved require @has_batch(cleared)
-  claim @only_frees(old self) and if succeeds { @released() > (old self).released() }
+  proved require @has_batch(cleared) and @may_free_up_to(cleared)
+  claim @only_frees(old self) and if succeeds { (old self).released() < @released() <= cleared }
 
   (bytes, start, ready) = (@ring.oldest(cleared), @released(), @marks.ready())
   proof @marks.output_is_at_next(@outlet.old_end(), start)
@@ -73,7 +77,8 @@ fn Buffer.release_piece<E>(edit self, cleared: Size, emit: fn(Piece) fails E) fa
   proved require @released() < cleared <= @written()
     and every cursor in @cursors { cleared <= cursor.offset }
   proved require @marks.settled() >= cleared or @marks.ready().size >= 2
-  claim @only_frees(old self) and if succeeds { @released() > (old self).released() }
+  proved require @may_free_up_to(cleared)
+  claim @only_frees(old self) and if succeeds { (old self).released() < @released() <= cleared }
 
   proof @marks.output_is_at_next(@outlet.old_end(), @released())
   if @marks.ready().first() is some(range) and range.start <= @released() {
