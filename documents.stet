@@ -9,6 +9,9 @@ pub data Document { number: Size, name: Text }
 // A checker and a label, by their positions among those that were added.
 pub type GroundIndex = (Size, LabelIndex)
 
+// A mark that starts at `offset` was accepted on this ground.
+pub data Noted { offset: Size, ground: GroundIndex }
+
 pub type Documents {
   // How many have begun. The last few of those are waiting, oldest first.
   pub readonly count: Size = 0,
@@ -18,6 +21,8 @@ pub type Documents {
   // For proofs: the start and the name of every document that has ever begun.
   pub readonly starts: ProofOnly<List<Size>> = proof_only([]),
   pub readonly names: ProofOnly<List<Text>> = proof_only([]),
+  // For proofs: every mark that was ever accepted in a document.
+  pub readonly noted: ProofOnly<List<Noted>> = proof_only([]),
 }
   claim @waiting.size <= @count and @count == @starts.size == @names.size
   claim @waiting.size > 0 or not @is_open
@@ -28,6 +33,11 @@ pub type Documents {
   claim every number in @closed()..@count {
     @entry(number).start == @starts[number] and @entry(number).name == @names[number]
   }
+  claim every number in @closed()..@count {
+    every ground: GroundIndex {
+      @entry(number).grounds.has(ground) == @has_ground(number, ground)
+    }
+  }
 
 type Entry { name: Text, start: Size, grounds: Set<GroundIndex> = Set() }
 
@@ -35,6 +45,7 @@ pub fn Documents.new() -> Documents { Documents {} }
 
 pub fn Documents.begin(edit self, name: Str, start: Size) {
   proved require (@count > 0 or start == 0) and every earlier in @starts { earlier <= start }
+  proved require every mark in @noted { mark.offset < start }
   claim @starts == old @starts + [start] and @closed() == (old self).closed()
   claim (old @names).is_prefix_of(@names) and @names[old @count] == name
 
@@ -49,12 +60,18 @@ pub fn Documents.begin(edit self, name: Str, start: Size) {
 pub fn Documents.add_ground(edit self, checker: Size, mark: Mark) -> Bool {
   proved require @can_find(mark.start)
   claim result == @is_in_one(mark.start, mark.end) and @closed() == (old self).closed()
-  claim result or identical(self, old self)
+  claim if result {
+    @noted == old @noted + [Noted { offset: mark.start, ground: (checker, mark.label) }]
+  } else {
+    identical(self, old self)
+  }
 
   hint.no_inline()
   number = @number_at(mark.start)
   if @next_start(number) is some(next) and next < mark.end { return false }
-  @entry(number).grounds.add((checker, mark.label))
+  ground = (checker, mark.label)
+  @entry(number).grounds.add(ground)
+  @noted = proof_only(@noted + [Noted { offset: mark.start, ground }])
   true
 }
 
@@ -100,6 +117,9 @@ pub fn Documents.get(self, number: Size) -> Document {
 pub fn Documents.start(self, number: Size) -> Size { @entry(number).start }
 
 pub fn Documents.grounds(self, number: Size) -> List<GroundIndex> {
+  claim every ground: GroundIndex { result.has(ground) == @has_ground(number, ground) }
+  claim every at in 1..result.size { result[at - 1] < result[at] }
+
   var grounds = @entry(number).grounds.keys()
   grounds.sort()
   grounds
@@ -124,6 +144,10 @@ pub spec fn Documents.owns(self, number: Int, offset: Int) -> Bool {
   0 <= number < @starts.size
     and @starts[number] <= offset
     and (number + 1 == @starts.size or offset < @starts[number + 1])
+}
+
+pub spec fn Documents.has_ground(self, number: Int, ground: GroundIndex) -> Bool {
+  any mark in @noted { @owns(number, mark.offset) and mark.ground == ground }
 }
 
 // Whether a search among the waiting documents is enough to tell which one owns the offset.

@@ -5,9 +5,6 @@ part of redaction
 // How much has come out, in bytes and in labels.
 data Totals { size: Size = 0, label_count: Size = 0 }
 
-// An opening came out after this many pieces.
-spec data Opened { pieces: Int }
-
 fn Buffer.totals(self) -> Totals {
   Totals { size: @map.new_span.end, label_count: @taken_label_count + @map.replacements.size }
 }
@@ -52,6 +49,20 @@ fn Buffer.release_record<E>(edit self, emit: fn(Event) fails E) fails E {
 }
 
 fn Buffer.oldest_record(self) -> Record {
+  claim result.number == @documents.closed() and result.name == @documents.names[result.number]
+  claim result.old_span == Span { start: @documents.starts[result.number], end: @released() }
+
+  // It has every ground of its document and no other, once each and in order.
+  claim every it in result.grounds { @has_checker(it.checker) and @labels.has(it.label) }
+  claim every ground: GroundIndex {
+    (any it in result.grounds { it.index() == ground })
+      == @documents.has_ground(result.number, ground)
+  }
+
+  claim every at in 1..result.grounds.size {
+    result.grounds[at - 1].index() < result.grounds[at].index()
+  }
+
   number = @documents.closed()
   totals = @totals()
   Record {
@@ -65,3 +76,10 @@ fn Buffer.oldest_record(self) -> Record {
     }),
   }
 }
+
+// Claims are written in terms of these definitions, which are never compiled.
+
+// An opening came out after this many pieces.
+spec data Opened { pieces: Int }
+
+spec fn Ground.index(self) -> GroundIndex { (@checker.index, @label.index) }

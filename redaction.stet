@@ -8,7 +8,7 @@ pub module
 part promises, records, releasing
 
 import hint
-import ./documents { Documents }
+import ./documents { Documents, GroundIndex, Noted }
 import ./labels { Labels }
 import ./marks { MarkQueue }
 import ./merging { is_merged, is_unmarked }
@@ -56,7 +56,8 @@ pub unique type Buffer {
   // Every checker and label has the stamp that this buffer's id gives it.
   claim every cursor in @cursors { cursor.stamp == stamp_of(@id, cursor.name) }
   claim @labels.are_stamped_by(@id)
-  // No mark is in two documents.
+  // No mark is in two documents, or in one that begins after it's made.
+  claim every mark in @documents.noted { mark.offset < @ring.end }
   claim every start in @documents.starts { start <= @ring.end }
   claim every mark in @marks.pushed { @documents.is_in_one(mark.start, mark.end) }
   // The output is in the oldest document that's waiting, and only moves while that one is open.
@@ -78,6 +79,7 @@ pub unique type Buffer {
   }
   // Only `mark` adds a mark, and none is ever forgotten.
   claim every pub method except [mark] { @marks.pushed == old @marks.pushed }
+  claim every pub method except [mark] { @documents.noted == old @documents.noted }
   claim every pub method except [mark, release, release_documents] { identical(@marks, old @marks) }
   // Nothing changes the id, or a label once it's added, and only a release emits.
   claim every pub method { @id == old @id and @labels.extends(old @labels) }
@@ -349,6 +351,11 @@ pub fn Buffer.mark(edit self, checker: Checker, start: Int, end: Int, label: Lab
   claim if fails { identical(self, old self) }
   claim if succeeds {
     @marks.pushed == old @marks.pushed + [Mark { start, end, label: label.index }]
+  }
+
+  claim if succeeds and @has_documents() {
+    @documents.noted
+      == old @documents.noted + [Noted { offset: start, ground: (checker.index, label.index) }]
   }
 
   @check_checker(checker)
