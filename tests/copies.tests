@@ -22,6 +22,31 @@ test "releasing allocates nothing for the text that it keeps" {
   expect allocated <= 500 * mark_count and size == capacity - mark_count
 }
 
+test "releasing documents allocates nothing for the text that it keeps" {
+  var buffer = Buffer.new(capacity, window: 16, id: 1)
+  checker = buffer.add_checker("names")
+  label = buffer.add_label("", priority: 0)
+  for mark_count in 0..4 {
+    buffer.begin_document("a.txt")
+    start = buffer.written()
+    _ = buffer.write("x".repeat(capacity / 4))
+    for at in 1..=mark_count {
+      buffer.mark(checker, start + at * 4000, start + at * 4000 + 1, label)
+    }
+  }
+
+  buffer.end_input()
+  buffer.advance(checker, capacity)
+
+  var size = 0
+  allocated = sim.bytes_allocated(() => buffer.release_documents(event => {
+    if event is :piece(piece) { size += piece.bytes.size }
+  }))
+
+  // The shortest slice has 3,999 bytes.
+  expect allocated <= 3000 and size == capacity - 6 and buffer.is_done()
+}
+
 test "unmarked text goes in, past a checker and out with no allocation at all" {
   var buffer = Buffer.new(100, window: 16, id: 1)
   checker = buffer.add_checker("names")
