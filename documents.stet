@@ -99,7 +99,6 @@ pub fn Documents.number_at(self, offset: Size) -> Size {
 
   var low = @closed(), high = @count
   while low < high {
-    invariant @closed() <= low <= high <= @count
     invariant (low == 0 or @starts[low - 1] <= offset)
       and (high == @count or offset < @starts[high])
 

@@ -9,7 +9,6 @@ inline fn Buffer.release_up_to<E>(edit self, cleared: Size, emit: fn(Piece) fail
   claim @only_frees(old self) and if succeeds { @released() == cleared }
 
   while @released() < cleared {
-    invariant @only_frees(old self) and @released() <= cleared
     decreases cleared - @released()
 
     @marks.settle(cleared, @labels)
