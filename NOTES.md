@@ -53,6 +53,9 @@
 - A document's name isn't checked or redacted. It's in the opening, the record and a holdup as given.
 - The buffer knows nothing of encodings. A mark or a slice can end inside a UTF-8 character, and the
   text of a label isn't checked.
+- The splitting demo takes a folder's files in the order of their names, and has the first demo's
+  checkers. It stops with an error at a subfolder, or rather than write over a file. After an error,
+  a file that has no line in the log is incomplete.
 - The demo matches a client's name byte for byte, so its case and encoding have to be the export's.
 - The demo hides the whole word around an @, even where that's too much. A word ends at an ASCII
   space or control, or at one of `"(),:;<>[\]|`. So other punctuation beside an address is hidden

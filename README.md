@@ -2,7 +2,8 @@
 A streaming buffer that holds a document's bytes until several checkers have cleared them, and then
 releases them with the marked ranges replaced by labels. The bytes sit in one fixed ring. Each
 checker reads at its own pace, marks ranges to hide and advances a cursor. Out come slices of the
-ring itself, and a map between old and new offsets.
+ring itself, and a map between old and new offsets. One buffer can also take a whole export of
+documents, and give each a record of the grounds on which it was redacted.
 
 Add it to your program with `stet add DIR firm/redaction`, where DIR is this folder.
 
@@ -45,8 +46,67 @@ demo/main.stet is a whole streaming loop with three real checkers, and is the on
     echo 'Ann Lee (ann@x.org) paid from 12345678' | tmp/redact 'Ann Lee'
     [CLIENT] ([EMAIL]) paid from [ACCOUNT]
 
+## Many documents
+Call `begin_document` before each document's bytes, and `release_documents` in place of `release`.
+Each document then comes out as an opening, its pieces and a record. Checkers need no change.
+
+```stet
+import firm/redaction { Buffer }
+
+fn main() {
+  var buffer = Buffer.new(capacity: 32, window: 8, id: 1)
+  emails = buffer.add_checker("emails")
+  email = buffer.add_label("[EMAIL]", priority: 1)
+
+  for (name, text) in [("a.txt", "Thanks"), ("b.txt", "ann@x.org wrote")] {
+    buffer.begin_document(name)
+    :all = buffer.write(text) else panic("there is room")
+  }
+
+  buffer.end_input()
+  buffer.mark(emails, 6, 15, email)  // Offsets count from the start of the whole export.
+  buffer.advance(emails, buffer.written())
+
+  var file = List<u8>()
+  buffer.release_documents(event => match event {
+    :opening(_) => file.clear()
+    :piece(piece) => file.extend(piece.bytes)
+    :record(it) => Console.print("{it.name}, {it.label_count} hidden: {file.utf8_lossy()}")
+  })
+  // a.txt, 0 hidden: Thanks
+  // b.txt, 1 hidden: [EMAIL] wrote
+}
+```
+
+demo/split.stet is the one to start from. It streams a folder of any size past the same three
+checkers, saves each document as its own file, and prints the log:
+
+    stet build demo/split.stet -o tmp/split
+    mkdir tmp/mail; printf Thanks > tmp/mail/a.txt; printf 'ann@x.org wrote to Bo' > tmp/mail/b.txt
+    tmp/split tmp/mail tmp/redacted Bo
+    0.txt "a.txt": 0 hidden
+    1.txt "b.txt": 2 hidden by clients [CLIENT], emails [EMAIL]
+
+- **Going in.** Documents are numbered from 0. One may be empty or longer than the ring, and its name
+  can be any text. Beginning one is refused wherever input would be, and the first is refused once a
+  byte has come in. A full ring doesn't prevent it, so finish a `write` that was stopped before you
+  begin the next document.
+- **Views.** An offset belongs to the last document that began at or before it. A view has that
+  number as its `document`, and stops at its end. `is_last` says that the document is known to end
+  there, and `ends_input()` says that the whole input does. One advance may pass many documents.
+- **Marks.** One with bytes in two documents is refused as `in_two_documents`, if for nothing else.
+- **Holdups.** A checker that's named comes with the number and name of the `document` that it's in.
+- **Coming out.** An opening is ready once the record before it is out. A record is ready once its
+  document has ended and its pieces are out. The buffer isn't done until the last record is out.
+- **Records.** One has the `number`, `name`, `old_span`, `new_span`, `label_count` and `grounds`. Those
+  are each checker and label that had a mark in the document, even if the label lost, ordered by
+  checker and then by label as they were added. Taking the map doesn't affect a record.
+- **Older programs** that begin no document have the same answers. They build unchanged, unless they
+  list every `Refusal` in a `match`, which then needs the new one, or every field of a `View` or a
+  `Laggard` in a pattern, which then needs `..`.
+
 ## The calls
-Offsets count bytes from the start of the document, and a range leaves out its end. A call that's
+Offsets count bytes from the start of the whole input, and a range leaves out its end. A call that's
 refused fails with a `Refusal`, and changes nothing.
 
 | Call | What it does |
@@ -54,14 +114,16 @@ refused fails with a `Refusal`, and changes nothing.
 | `Buffer.new(capacity, window, id)` | Makes the ring. See below for `window` and `id`. |
 | `add_checker(name)` | Adds a checker. All of them, and at least one, come before the input. |
 | `add_label(text, priority)` | Adds a replacement text, at any time. It may be empty. |
+| `begin_document(name)` | Begins a document here, which ends the one before, and returns its number. |
 | `write(bytes)` | Copies in what fits. If that isn't all, says how much it took and what holds it up. |
 | `fill(read)` | The same with no copy: `read` puts its bytes straight into the ring. |
-| `end_input()` | Says that the document ends here. |
+| `end_input()` | Says that the input ends here, and so does its last document. |
 | `view(checker)` | Shows the bytes at a checker's cursor. `view_from` shows those further ahead. |
 | `mark(checker, start, end, label)` | Hides a range that this checker hasn't cleared yet. Marks can come in any order. |
 | `advance(checker, offset)` | Clears everything before `offset`, for good. |
 | `release(emit)` | Passes `emit` each piece that's ready. If it fails, that piece comes first next time. |
-| `holdup()` | If the ring is full, names the slowest checker, or the output if `release` is all that's needed. |
+| `release_documents(emit)` | The same, with openings and records. Once a document has begun, `release` panics, since it would lose those. |
+| `holdup()` | If the ring is full, names the slowest checker, or the output if a release is all that's needed. |
 | `map`, `take_map()` | The offset map, with `to_new`, `to_old` and a list of `replacements`. |
 | `written()`, `cursor(checker)`, `cleared()`, `released()`, `is_done()` | Say how far things have got. |
 
@@ -76,7 +138,8 @@ refused fails with a `Refusal`, and changes nothing.
   so that the next can overlap it. The bytes are dropped as they're cleared, and one label comes out.
 - **Memory.** Besides the ring, a waiting mark takes 4 bytes, or 24 if it's 512 bytes or longer or
   its label isn't among the first 512. The map takes 40 for each replacement, so on a long stream
-  call `take_map()` now and then, and save or drop what it returns.
+  call `take_map()` now and then, and save or drop what it returns. A document with a short name and
+  one ground takes about 160 bytes until its record is out, and later documents reuse that memory.
 - **Several buffers.** A `Checker` or a `Label` belongs to the buffer that made it, and another buffer
   panics at it. That goes by a 32-bit stamp, made from the buffer's `id` and the checker's name, or
   the label's text and priority. **Buffers with the same id take each other's checkers and labels**
@@ -105,9 +168,12 @@ bench/main.stet has four checkers that lag by up to three quarters of the ring:
 bench/unusual.stet has loads that miss the fast paths. The slowest habit is to release after every
 line while all the checkers keep up, which makes a mark cost about four times as much.
 
+test/many_documents.stet streams 100,000 documents of 4 KiB in 0.04 s. A million that all wait at
+once take 0.5 s. A view or a mark finds its document by a binary search among those that are waiting.
+
 ## What's proved
 These hold after any calls that return or fail, with any number of checkers at any pace. For the
-proofs only, a buffer remembers the whole document, every mark and every piece that has come out.
+proofs only, a buffer remembers all of its input, documents and marks, and all that has come out.
 promises.stet states the main results, and is the file to read first.
 
 **What comes out**
@@ -120,29 +186,40 @@ promises.stet states the main results, and is the file to read first.
 - `to_new` and `to_old` lead from each byte that a map covers to the same byte on the other side, or
   to its replacement, which has the spans and the label of the piece that came out. `take_map` hands
   the map over as it is, and the next one begins where it ends, so the maps leave out no piece.
-- `release` gives `emit` those pieces and nothing else.
-- `release` ends if `emit` does. If it succeeds, the ring holds nothing that everyone has cleared,
+- A release gives `emit` those pieces and nothing else, apart from openings and records.
+- A release ends if `emit` does. If it succeeds, the ring holds nothing that everyone has cleared,
   and a label is only still waiting if one of its marks goes on past that.
-- `is_done` is true exactly when the input has ended and all of the output has come out.
+- `is_done` is true exactly when the input has ended, and all of the output and records are out.
 
 **What goes in**
-- The document gains exactly the bytes that `write` took, which are as many as fit. Only `write` and
+- The input gains exactly the bytes that `write` took, which are as many as fit. Only `write` and
   `fill` add to it, and only `end_input` ends it.
 - Input is refused exactly when there's no checker or the input has ended, unless a reader fails or
   miscounts. If the ring has room, a reader is given some.
-- A mark is accepted exactly when it's a range that isn't empty, has been written, and starts at or
-  after its checker's cursor. A `mark` or an `advance` that's refused changes nothing.
-- A byte doesn't change while it's held. A view has the document's bytes for its offsets, is as long
-  as the window promises, and allocates nothing.
+- A mark is accepted exactly when it's a range that isn't empty, has been written, starts at or after
+  its checker's cursor and isn't in two documents. A refused `mark` or `advance` changes nothing.
+- A byte doesn't change while it's held. A view has the input's bytes for its offsets, is as long as
+  the window promises unless its document ends first, and allocates nothing.
 - `fill` reports a full ring exactly when it is. The checker that's named is the first of those at
   the oldest byte, and the output is named only if no checker is there.
 - No call takes a checker or a label without its own buffer's stamp. So a buffer never takes those of
   a buffer with another id that's set up just like it.
 
+**Documents**
+- Beginning one is accepted exactly when input would be, unless it's the first and a byte has come in.
+  It starts where the input has got to, and its start and name never change.
+- Openings and records come out by turns, each once and in order, even if `emit` failed along the way.
+  Every piece comes between the opening and the record of its own document, and none spans two.
+- **A record has every ground of its document and no other,** once each and in order. It has that
+  document's number, name and old span.
+- A release that succeeds leaves behind no opening or record that's ready.
+- A view has the number of its offset's document, has no byte of another, and says exactly whether
+  that document and the input end there. A holdup has the number and name of its checker's document.
+
 **Where the proofs stop**
 - They don't rule out a panic. Indexes, sums and stamps are checked at run time.
-- `release` and `fill` are proved for the closures in proved.stet. Those are a sink that may fail at
-  any piece, and a reader that may write anything, miscount or fail. That a reader gets some
+- Releases and `fill` are proved for the closures in proved.stet. Those are sinks that may fail at
+  any call, and a reader that may write anything, miscount or fail. That a reader gets some
   space, isn't refused, and has its own bytes added is proved for one that copies them in and counts
   them rightly.
 - They assume the claims of Stet's own sorts and heap.
@@ -155,10 +232,14 @@ promises.stet states the main results, and is the file to read first.
 - **That proper calls never panic,** and that another buffer's checker or label does
   (tests/foreign.tests).
 - **That a program doesn't build if it makes a buffer without an id** (test/needs_id.sh).
+- **A record's new span and count of labels,** and the number and name in an opening.
+- That a document's output equals what it would be alone. The plain version redacts each by itself.
+- That calls stay quick with a million documents waiting (test/many_documents.stet). That memory
+  doesn't grow with finished documents was measured by hand: 20 million took no more than 100,000.
 - That the id has no effect on the output or the map. The comparison with a plain version draws it.
 - That hidden bytes are zeroed, where kept text is cut into slices, which `Refusal` a call gets, and
   that `replacements` has no entry besides those that lookups find.
-- The demo's checkers. NOTES.md says what they hide.
+- The demos, and their checkers. NOTES.md says what those hide.
 
 tests/model.tests and tests/stream.tests compare the package with plain versions on generated runs,
 which have refused calls and up to 256 checkers. A script streams 5 GiB and checks every byte of the
