@@ -4,8 +4,8 @@
 1. Is this exception to rule 13 acceptable? Documents need a new `Refusal`, and new fields in `View`
    and `Laggard`. Stet can't add those without breaking a `match` that lists every `Refusal` and has
    no `else`, or a pattern that lists every field of one of those records and has no `..`. Such a
-   program gets a build error at that line. Only a second type of buffer, which today's checkers
-   couldn't be given, would avoid that.
+   program gets a build error at that line. A `View` that's printed whole also shows its new fields.
+   Only a second type of buffer, which today's checkers couldn't be given, would avoid all that.
 2. May the text of `input_has_begun` change? It reads "a checker can't be added once the input has
    begun" even when it refuses a first document. It's left so because of rule 13.
 

@@ -103,7 +103,7 @@ checkers, saves each document as its own file, and prints the log:
   checker and then by label as they were added. Taking the map doesn't affect a record.
 - **Older programs** that begin no document have the same answers. They build unchanged, unless they
   list every `Refusal` in a `match`, which then needs the new one, or every field of a `View` or a
-  `Laggard` in a pattern, which then needs `..`.
+  `Laggard` in a pattern, which then needs `..`. A `View` that's printed whole shows its new fields.
 
 ## The calls
 Offsets count bytes from the start of the whole input, and a range leaves out its end. A call that's

@@ -1,6 +1,5 @@
 // The documents of an export whose records aren't out yet.
 
-import hint
 import ./labels { LabelIndex }
 import ./packing { Mark }
 
@@ -57,7 +56,9 @@ pub fn Documents.begin(edit self, name: Str, start: Size) {
 
 // Notes a mark's ground, or returns false if the mark has bytes in two documents. This can't wait
 // for the release, since merging forgets the checkers and the labels that lose.
-pub fn Documents.add_ground(edit self, checker: Size, mark: Mark) -> Bool {
+//
+// `Buffer.check_undivided` says why it's `simd`.
+pub simd fn Documents.add_ground(edit self, checker: Size, mark: Mark) -> Bool {
   proved require @can_find(mark.start)
   claim result == @is_in_one(mark.start, mark.end) and @closed() == (old self).closed()
   claim if result {
@@ -66,7 +67,6 @@ pub fn Documents.add_ground(edit self, checker: Size, mark: Mark) -> Bool {
     identical(self, old self)
   }
 
-  hint.no_inline()
   number = @number_at(mark.start)
   if @next_start(number) is some(next) and next < mark.end { return false }
   ground = (checker, mark.label)

@@ -7,7 +7,6 @@ pub module
 
 part promises, records, releasing
 
-import hint
 import ./documents { Documents, GroundIndex, Noted }
 import ./labels { Labels }
 import ./marks { MarkQueue }
@@ -365,10 +364,7 @@ pub fn Buffer.mark(edit self, checker: Checker, start: Int, end: Int, label: Lab
   if end <= start { fail :empty_range }
   @check_uncleared(checker, start, end)
   mark = Mark { start, end, label: label.index }
-  if @has_documents() {
-    // This is kept out of line and edits just one field, or it would slow a caller's loop of marks
-    // even with no documents.
-    hint.cold_path()
+  @check_undivided() catch _ {
     if not @documents.add_ground(checker.index, mark) { fail :in_two_documents }
   }
 
@@ -481,6 +477,15 @@ pub fn Buffer.is_done(self) -> Bool {
 
 fn Buffer.has_documents(self) -> Bool { @documents.count > 0 }
 
+data HasDocuments {}
+
+// Marks and views catch this, rather than test `has_documents`, because the compiler takes a
+// failure to be rare. What they then call is `simd` only so that it isn't inlined. Without both,
+// the code for documents slows a caller's loop of marks by 5%, even if no document begins.
+fn Buffer.check_undivided(self) fails HasDocuments {
+  if @has_documents() { fail HasDocuments {} }
+}
+
 fn Buffer.check_input(self) fails Refusal {
   // With nobody to wait for, a document would go straight through unchecked.
   if @cursors.is_empty() { fail :no_checkers }
@@ -516,16 +521,13 @@ fn Buffer.view_at(self, offset: Size) -> View {
     is_last: @has_input_ended and offset + bytes.size == @written(),
   }
 
-  if @has_documents() {
-    hint.cold_path()
-    return @within_document(view)
-  }
+  @check_undivided() catch _ { return @within_document(view) }
 
   view
 }
 
 // Numbers a view, and stops it where its document ends.
-fn Buffer.within_document(self, view: View) -> View {
+simd fn Buffer.within_document(self, view: View) -> View {
   proved require @documents.can_find(view.start)
 
   document = @documents.number_at(view.start)
