@@ -6,6 +6,7 @@
    no `else`, or a pattern that lists every field of one of those records and has no `..`. Such a
    program gets a build error at that line. A `View` that's printed whole also shows its new fields.
    Only a second type of buffer, which today's checkers couldn't be given, would avoid all that.
+   It would also save the test for documents in each mark, which costs up to 3% in one benchmark.
 2. May the text of `input_has_begun` change? It reads "a checker can't be added once the input has
    begun" even when it refuses a first document. It's left so because of rule 13.
 

@@ -170,6 +170,8 @@ line while all the checkers keep up, which makes a mark cost about four times as
 
 test/many_documents.stet streams 100,000 documents of 4 KiB in 0.04 s. A million that all wait at
 once take 0.5 s. A view or a mark finds its document by a binary search among those that are waiting.
+A program that begins none pays one test in each mark, view and release. That's lost in the noise of
+the first two benchmarks, and is up to 3% in bench/unusual.stet's load with one checker.
 
 ## What's proved
 These hold after any calls that return or fail, with any number of checkers at any pace. For the
