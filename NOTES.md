@@ -1,18 +1,14 @@
 # Notes
 
 ## Open questions
-1. Is this exception to rule 13 acceptable? Documents need a new `Refusal`, and new fields in `View`
-   and `Laggard`. Stet can't add those without breaking a `match` that lists every `Refusal` and has
-   no `else`, or a pattern that lists every field of one of those records and has no `..`. Such a
-   program gets a build error at that line. A `View` that's printed whole also shows its new fields.
-   Only a second type of buffer, which today's checkers couldn't be given, would avoid all that.
-   It would also save the test for documents in each mark, which costs up to 3% in one benchmark.
-2. May the text of `input_has_begun` change? It reads "a checker can't be added once the input has
-   begun" even when it refuses a first document. It's left so because of rule 13.
+1. Is a label what you want in a first line that has marked text? The ticket asks for the document's
+   own bytes, but that would put a client's name in the record and the log, against rule 2. So
+   `Ann Lee wrote` gives `[NAME] wrote`, as in the output. A line with no marked byte is just as the
+   ticket says. Stopping the line at its first marked byte would keep rule 2 too, but tell you less.
 
 ## Rules that must always hold
 1. No byte is released before every checker has cleared it.
-2. No marked byte is ever released.
+2. No marked byte is ever released, in a piece or in a record's first line.
 3. Unmarked bytes come out unchanged and in order, and none is lost or repeated.
 4. A full ring stops the input, overwrites nothing, and names the checker that holds it up.
 5. Marks that overlap come out as one label, the one with the highest priority, whatever the pace
@@ -30,9 +26,14 @@
 12. A record has every ground of its document and no other, whatever the checkers' pace, and however
     often the output fails.
 13. A program that begins no document builds as it did before there were documents, has the same
-    answers, and is no slower.
+    answers, and is at most 3% slower. But a new reason or field may stop a program that lists them
+    all from building, and may show in a value that's printed whole. And `input_has_begun` now reads
+    "a checker or a first document can't be added once the input has begun".
 14. Memory grows only with the documents whose records aren't out yet, and calls stay quick when
     very many are waiting.
+15. A record's first line has at most 60 bytes, no line break and no byte of another document. It's
+    the same however the input was cut into writes, whatever the checkers' pace, and however often
+    the output fails.
 
 ## Other rules
 - `Buffer.new` allocates the whole ring at once. A capacity that can't be allocated stops the
@@ -51,6 +52,10 @@
 - A checker whose cursor is at the end of one document and the start of the next is in the next. So
   it's never shown an empty document, unless that's the last one.
 - A record's count of labels includes those whose text is empty.
+- A first line ends at its document's first line break or after its 60th byte, even if that's hidden.
+  A range that starts before there gives the line its label, and one that starts later gives nothing.
+- A first line is cut again once it has its labels: at 60 bytes, even inside a label, or at a line
+  break in a label's text. It doesn't take in more of the document if the labels made it shorter.
 - A document's name isn't checked or redacted. It's in the opening, the record and a holdup as given.
 - The buffer knows nothing of encodings. A mark or a slice can end inside a UTF-8 character, and the
   text of a label isn't checked.
