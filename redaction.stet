@@ -192,7 +192,7 @@ Refusal is Shown {
     match self {
       :bad_window => "the window has to be at least 1, and at most the capacity"
       :no_checkers => "a checker has to be added before any input"
-      :input_has_begun => "a checker can't be added once the input has begun"
+      :input_has_begun => "a checker or a first document can't be added once the input has begun"
       :input_has_ended => "the input has ended"
       :already_cleared => "the checker has already cleared that offset"
       :not_written => "the input hasn't reached that offset"

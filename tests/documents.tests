@@ -247,6 +247,15 @@ test "a document is refused wherever input is, and the first has to come before 
   expect it.release() == [:piece("x")] and it.buffer.is_done()
 }
 
+test "a late checker and a late first document are refused in the same words" {
+  var it = Export.new(), reasons = List<Text>()
+  expect it.buffer.write("x") == :all
+  _ = it.buffer.begin_document("a") catch refusal { reasons.push("{refusal}") }
+  _ = it.buffer.add_checker("late") catch refusal { reasons.push("{refusal}") }
+  reason = "a checker or a first document can't be added once the input has begun"
+  expect reasons == [reason, reason]
+}
+
 test "a release that has no place for records can't run documents together" {
   sim.allow_panics(1)
   expect tasks.isolated(() => {
