@@ -1,4 +1,4 @@
-// The steps of `Buffer.release_documents` that come before and after a document's pieces.
+// The steps of `Buffer.release_documents` that give a document its opening and its record.
 
 part of redaction
 
@@ -31,6 +31,23 @@ fn Buffer.release_opening<E>(edit self, emit: fn(Event) fails E) fails E {
   @openings = proof_only(@openings + [Opened { pieces: @outlet.sent.size }])
 }
 
+// Releases the pieces that begin in the open document's first line, and gathers the line from them.
+// They're the same pieces that `release_up_to` would give, so the last may go on after the line.
+fn Buffer.release_first_line<E>(edit self, cleared: Size, emit: fn(Piece) fails E) fails E {
+  @first_line.search(@ring, cleared)
+  while @released() < cleared and @map.old_span.end < @first_line.end {
+    @marks.settle(cleared, @labels)
+    left = @first_line.end - @map.old_span.end
+    var share = List<u8>()
+    @release_piece(cleared, piece => {
+      emit(piece)
+      share.extend(share_of(piece, left))
+    })
+
+    @first_line.add(share)
+  }
+}
+
 fn Buffer.release_record<E>(edit self, emit: fn(Event) fails E) fails E {
   proved require @documents.is_open and @ends_at(@documents.closed(), @released())
   claim if succeeds {
@@ -46,6 +63,7 @@ fn Buffer.release_record<E>(edit self, emit: fn(Event) fails E) fails E {
   emit(:record(@oldest_record()))
   @documents.close_oldest()
   @recorded = @totals()
+  @first_line = FirstLine.starting_at(@released())
 }
 
 fn Buffer.oldest_record(self) -> Record {
@@ -68,6 +86,7 @@ fn Buffer.oldest_record(self) -> Record {
   Record {
     number,
     name: @documents.get(number).name,
+    first_line: @first_line.bytes(),
     old_span: Span { start: @documents.start(number), end: @released() },
     new_span: Span { start: @recorded.size, end: totals.size },
     label_count: totals.label_count - @recorded.label_count,

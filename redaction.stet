@@ -8,6 +8,7 @@ pub module
 part promises, records, releasing
 
 import ./documents { Documents, GroundIndex, Noted }
+import ./first_line { FirstLine, share_of }
 import ./labels { Labels }
 import ./marks { MarkQueue }
 import ./merging { is_merged, is_unmarked }
@@ -35,6 +36,8 @@ pub unique type Buffer {
   documents: Documents = Documents.new(),
   // How much had come out at the last record.
   recorded: Totals = Totals {},
+  // That of the oldest document that's waiting.
+  first_line: FirstLine = FirstLine.starting_at(0),
   // For proofs: each opening that has come out.
   openings: ProofOnly<List<Opened>> = proof_only([]),
 }
@@ -138,6 +141,9 @@ pub type Event = opening(Document) | piece(Piece) | record(Record)
 pub data Record {
   number: Size,
   name: Text,
+  // The bytes before the first CR or LF, and at most 60. As in the output, any that are marked are
+  // replaced by their label.
+  first_line: List<u8>,
   old_span: Span,
   new_span: Span,
   // How many labels came out.
@@ -420,7 +426,9 @@ pub fn Buffer.release_documents<E>(edit self, emit: fn(Event) fails E) fails E {
 
     if @documents.closed() < @documents.count and not @documents.is_open { @release_opening(emit) }
     end = @oldest_document_end()
-    @release_up_to(min(end else cleared, cleared), piece => emit(:piece(piece)))
+    limit = min(end else cleared, cleared)
+    if @documents.is_open { @release_first_line(limit, piece => emit(:piece(piece))) }
+    @release_up_to(limit, piece => emit(:piece(piece)))
     if end != @released() { return }
     @release_record(emit)
   }

@@ -51,6 +51,7 @@ fn run_a_million_waiting() {
   expected = Record {
     number: 999_999,
     name: "999999",
+    first_line: copy "[NAME]".bytes,
     old_span: Span { start: 999_999, end: million },
     new_span: Span { start: 5_999_994, end: 6_000_000 },
     label_count: 1,
