@@ -7,12 +7,13 @@ import redaction {
 }
 import ./plain { Part, Plain, PlainDocument, PlainEvent, PlainLabel, PlainMark, PlainRecord }
 
-// No label has a lower-case letter, and the document has nothing else.
+// The document has only lower-case letters and line breaks, and no label begins with either.
 const labels: List<PlainLabel> = [
   PlainLabel { text: "A", priority: 0 },
   PlainLabel { text: "", priority: Int.min_value() + 1 },
   PlainLabel { text: "[LONG LABEL]", priority: Int.max_value() },
   PlainLabel { text: "BB", priority: 0 },
+  PlainLabel { text: "C\nC", priority: -1 },
 ]
 
 // Each number is reduced to a choice that's allowed when its step is taken. The steps that try a
@@ -93,8 +94,13 @@ fn Pair.take_step(edit self, step: Step) {
   @check_state()
 }
 
+// Some of its lines are short, and some are longer than a record's first line.
 fn letters(start: Int, size: Int) -> List<u8> {
-  List.filled_by(size, i => u8(97 + (start + i) % 26))
+  List.filled_by(size, i => match (start + i) % 127 {
+    11 | 29 => '\r'
+    12 | 17 => '\n'
+    else => u8(97 + (start + i) % 26)
+  })
 }
 
 fn Pair.begin(edit self, name: Str) {
@@ -278,7 +284,7 @@ fn accept(event: Event, edit left: Int, edit output: List<u8>) {
   if left == 0 { fail Stop {} }
   left -= 1
   :piece(piece) = event else return
-  expect (piece.label is none) == (piece.bytes.first() is some('a'..='z'))
+  expect (piece.label is none) == (piece.bytes.first() is some('a'..='z' | '\r' | '\n'))
   output.extend(piece.bytes)
 }
 
@@ -291,6 +297,7 @@ fn as_plain(event: Event, checkers: [Checker], handles: [Label]) -> List<PlainEv
       :record(PlainRecord {
         number: it.number,
         name: it.name,
+        first_line: it.first_line,
         old_span: (it.old_span.start, it.old_span.end),
         new_span: (it.new_span.start, it.new_span.end),
         label_count: it.label_count,

@@ -9,6 +9,7 @@ pub data PlainDocument { name: Text, start: Int }
 pub data PlainRecord {
   number: Int,
   name: Text,
+  first_line: List<u8>,
   old_span: (Int, Int),
   new_span: (Int, Int),
   label_count: Int,
@@ -78,6 +79,7 @@ pub fn Plain.events(self, has_input_ended: Bool) -> List<PlainEvent> {
     events.push(:record(PlainRecord {
       number,
       name,
+      first_line: alone.first_line(),
       old_span: (start, end),
       new_span: (new_start, new_end),
       label_count: parts.count(part => part.label is not none),
@@ -88,6 +90,23 @@ pub fn Plain.events(self, has_input_ended: Bool) -> List<PlainEvent> {
   }
 
   events
+}
+
+// The document's own first line, with a label for each range that starts in it. That still has to
+// be one line of at most 60 bytes.
+fn Plain.first_line(self) -> List<u8> {
+  size = line_of(@document).size
+  line_of(@parts().filter(part => part.start < size).flat_map(part => part.output))
+}
+
+fn line_of(bytes: [u8]) -> List<u8> {
+  var line = List<u8>()
+  for byte in bytes {
+    if byte is '\r' | '\n' or line.size == 60 { break }
+    line.push(byte)
+  }
+
+  line
 }
 
 // One document and its marks, as if it had a buffer of its own.
