@@ -104,7 +104,8 @@ fn log_line(record: Record, handles: [Checker], labels: [Label]) -> Text {
     "{Secret.all[checker].name} {Secret.all[label].label}"
   })
 
-  // A name can be any text, so it's quoted, or it could pass for another line of the log.
-  "{record.number}.txt {json.encode(record.name)}: {record.label_count} hidden"
+  // These can be any text, so they're quoted, or they could pass for other parts of the log.
+  (name, line) = (json.encode(record.name), json.encode(record.first_line.utf8_lossy()))
+  "{record.number}.txt {name} {line}: {record.label_count} hidden"
     + if grounds.is_empty() { "" } else { " by {grounds.join(", ")}" }
 }

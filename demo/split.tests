@@ -19,15 +19,33 @@ test "each document gets a file of its own, and a line of the log" {
   (code, log) = run(["in", "out", "Ann Lee"])
   expect code == 0
     and log.lines() == [
-      `0.txt "a": 0 hidden`,
-      `1.txt "b": 1 hidden by emails [EMAIL]`,
-      `2.txt "c\n": 0 hidden`,
-      `3.txt "d": 2 hidden by clients [CLIENT], emails [EMAIL], accounts [ACCOUNT]`,
+      `0.txt "a" "Thanks": 0 hidden`,
+      `1.txt "b" "[EMAIL] wrote": 1 hidden by emails [EMAIL]`,
+      `2.txt "c\n" "": 0 hidden`,
+      `3.txt "d" "[EMAIL] paid [ACCOUNT]": 2 hidden by clients [CLIENT], emails [EMAIL], accounts [ACCOUNT]`,
     ]
 
   for number, text in ["Thanks", "[EMAIL] wrote", "", "[EMAIL] paid [ACCOUNT]"] {
     expect Fs.files["out/{number}.txt"] == text
   }
+}
+
+test "the log quotes each first line" {
+  put("in/a.txt", "Say \"yes\"\nann@x.org wrote to Bo")
+  put("in/b.txt", "")
+  (code, log) = run(["in", "out", "Bo"])
+  expect code == 0
+    and log.lines() == [
+      `0.txt "a.txt" "Say \"yes\"": 2 hidden by clients [CLIENT], emails [EMAIL]`,
+      `1.txt "b.txt" "": 0 hidden`,
+    ]
+}
+
+test "a character that's cut off is U+FFFD in the log, and whole in the file" {
+  start = "a".repeat(59)
+  put("in/a", "{start}é")
+  expect run(["in", "out"]) == (0, "0.txt \"a\" \"{start}\u{FFFD}\": 0 hidden\n")
+  expect Fs.files["out/0.txt"] == "{start}é"
 }
 
 test "a document may end anywhere near the end of the ring, or long after it" {
