@@ -73,6 +73,25 @@ internal proof fn Buffer.never_mixes_documents(self, number: Size, at: Size) {
   }
 }
 
+// A record's first line has only these shares (see `oldest_record`). Each is the text of a label,
+// or bytes of that record's own document that everyone has cleared and nobody has marked.
+internal proof fn Buffer.never_leaks_in_a_first_line(self, share: Share) {
+  require @first_line.shares.has(share)
+
+  spec piece = @outlet.sent[share.piece]
+  spec end = piece.start + share.bytes.size
+
+  claim @documents.owns(@documents.closed(), piece.start)
+  claim if piece.label is some(label) {
+    share.bytes.is_prefix_of(@labels.text(label.index))
+  } else {
+    share.bytes == @ring.document[piece.start..end]
+      and @documents.is_in_one(piece.start, end)
+      and (every cursor in @cursors { end <= cursor.offset })
+      and every mark in @marks.pushed { mark.end <= piece.start or end <= mark.start }
+  }
+}
+
 // `from` is an offset in the document, and `to` is one in the output.
 internal proof fn Buffer.never_maps_wrongly(self, piece: Sent, from: Size, to: Size) {
   require @outlet.sent.has(piece), @map.old_span.start <= from, piece.start <= from < piece.end

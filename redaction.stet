@@ -8,7 +8,7 @@ pub module
 part promises, records, releasing
 
 import ./documents { Documents, GroundIndex, Noted }
-import ./first_line { FirstLine, share_of }
+import ./first_line { FirstLine, Share, is_line_of, joined, share_of }
 import ./labels { Labels }
 import ./marks { MarkQueue }
 import ./merging { is_merged, is_unmarked }
@@ -72,6 +72,17 @@ pub unique type Buffer {
   // Each opening came out once, just where its document starts.
   claim @openings.size == @documents.closed() + Int(@documents.is_open)
   claim every number, it in @openings { @outlet.was_at(it.pieces, @documents.starts[number]) }
+  // The first line is the oldest waiting document's, and is made of pieces that have come out.
+  claim @first_line.start
+    == (@documents.starts.get(@documents.closed())
+      else if @has_documents() { @ring.end } else { 0 })
+  claim every cursor in @cursors { @first_line.end <= cursor.offset }
+  claim @is_open_up_to(@first_line.end) and @first_line.is_from(@outlet)
+  claim if @has_documents() {
+    @first_line.has_no_break(@ring.document)
+  } else {
+    @first_line.end == 0
+  }
   // Only `begin_document` adds a document, and only `release_documents` opens or closes one.
   claim every pub method except [begin_document] {
     @documents.starts == old @documents.starts and @documents.names == old @documents.names
@@ -606,7 +617,13 @@ spec fn Buffer.ends_at(self, number: Int, offset: Int) -> Bool {
   @has_input_ended and offset == @ring.end
 }
 
-// Whether the opening is out of each document that starts before this offset.
+// Nothing is freed before its document's opening is out, or while it may hold the first line's end.
 spec fn Buffer.may_free_up_to(self, offset: Int) -> Bool {
+  @is_open_up_to(offset)
+    and (not @has_documents() or offset <= @first_line.end or @first_line.is_found(@ring.document))
+}
+
+// Whether the opening is out of each document that starts before this offset.
+spec fn Buffer.is_open_up_to(self, offset: Int) -> Bool {
   if @documents.starts.get(@openings.size) is some(start) { offset <= start } else { true }
 }
