@@ -16,7 +16,8 @@
 6. The map leads from each old offset to the same byte in the output, or to its label, and back.
 7. The buffer itself never stalls: whatever everyone has cleared can leave, even in the middle of a
    mark that is longer than the ring.
-8. Untouched text is never copied on its way out: a released slice is the ring's own memory.
+8. Untouched text is never copied on its way out: a released slice is the ring's own memory. Only a
+   record's first line is a copy, since it has to outlast the ring.
 9. A buffer never acts on a checker or a label that lacks its stamp. So it never takes those of a
    buffer with another id that's set up just like it.
 10. No buffer can be made without an id from its caller. The package draws nothing at random, so

@@ -84,8 +84,8 @@ checkers, saves each document as its own file, and prints the log:
     stet build demo/split.stet -o tmp/split
     mkdir tmp/mail; printf Thanks > tmp/mail/a.txt; printf 'ann@x.org wrote to Bo' > tmp/mail/b.txt
     tmp/split tmp/mail tmp/redacted Bo
-    0.txt "a.txt": 0 hidden
-    1.txt "b.txt": 2 hidden by clients [CLIENT], emails [EMAIL]
+    0.txt "a.txt" "Thanks": 0 hidden
+    1.txt "b.txt" "[EMAIL] wrote to [CLIENT]": 2 hidden by clients [CLIENT], emails [EMAIL]
 
 - **Going in.** Documents are numbered from 0. One may be empty or longer than the ring, and its name
   can be any text. Beginning one is refused wherever input would be, and the first is refused once a
@@ -98,12 +98,16 @@ checkers, saves each document as its own file, and prints the log:
 - **Holdups.** A checker that's named comes with the number and name of the `document` that it's in.
 - **Coming out.** An opening is ready once the record before it is out. A record is ready once its
   document has ended and its pieces are out. The buffer isn't done until the last record is out.
-- **Records.** One has the `number`, `name`, `old_span`, `new_span`, `label_count` and `grounds`. Those
-  are each checker and label that had a mark in the document, even if the label lost, ordered by
-  checker and then by label as they were added. Taking the map doesn't affect a record.
-- **Older programs** that begin no document have the same answers. They build unchanged, unless they
-  list every `Refusal` in a `match`, which then needs the new one, or every field of a `View` or a
-  `Laggard` in a pattern, which then needs `..`. A `View` that's printed whole shows its new fields.
+- **Records.** One has the `number`, `name`, `first_line`, `old_span`, `new_span`, `label_count` and
+  `grounds`. Those are each checker and label that had a mark in the document, even if the label
+  lost, ordered by checker and then by label as they were added. Taking the map doesn't affect one.
+- **First lines.** A record's is the bytes before its document's first CR or LF, and at most the first
+  60, even if that cuts a character. **Marked text is replaced by its label,** as in the output, and
+  NOTES.md has the details. The record owns the line, which is a copy, so keep it as long as you like.
+- **Older programs** that begin no document have the same answers, but for the wording of
+  `input_has_begun`. One that lists every `Refusal` in a `match` needs the new one, and a pattern that
+  lists every field of a `View`, a `Laggard` or a `Record` needs `..`. A value that's printed whole
+  shows its new fields.
 
 ## The calls
 Offsets count bytes from the start of the whole input, and a range leaves out its end. A call that's
@@ -214,6 +218,9 @@ promises.stet states the main results, and is the file to read first.
   Every piece comes between the opening and the record of its own document, and none spans two.
 - **A record has every ground of its document and no other,** once each and in order. It has that
   document's number, name and old span.
+- **A record's first line has no byte that's marked, uncleared or another document's.** It has at most
+  60 bytes and no line break. It's made, in order, of pieces that came out and that begin in the
+  first 60 bytes of the document's first line. That it has all of those pieces is only tested.
 - A release that succeeds leaves behind no opening or record that's ready.
 - A view has the number of its offset's document, has no byte of another, and says exactly whether
   that document and the input end there. A holdup has the number and name of its checker's document.
@@ -235,6 +242,8 @@ promises.stet states the main results, and is the file to read first.
   (tests/foreign.tests).
 - **That a program doesn't build if it makes a buffer without an id** (test/needs_id.sh).
 - **A record's new span and count of labels,** and the number and name in an opening.
+- **That a first line leaves nothing out,** and so is the same however the input was cut, whatever the
+  checkers' pace, and however often the output fails.
 - That a document's output equals what it would be alone. The plain version redacts each by itself.
 - That calls stay quick with a million documents waiting (test/many_documents.stet). That memory
   doesn't grow with finished documents was measured by hand: 20 million took no more than 100,000.
