@@ -182,6 +182,10 @@ These hold after any calls that return or fail, with any number of checkers at a
 proofs only, a buffer remembers all of its input, documents and marks, and all that has come out.
 promises.stet states the main results, and is the file to read first.
 
+**The last step out is only tested.** The proofs cover each piece, opening and record as the buffer
+makes it and counts it as out. That your `emit` is then handed every one of them, unchanged, isn't
+proved. This applies to each rule below about what comes out.
+
 **What comes out**
 - **No marked byte is ever released,** and no byte is released before every checker has cleared it.
 - Each unmarked byte that has left the ring has come out unchanged, once and in order, even if `emit`
@@ -189,25 +193,26 @@ promises.stet states the main results, and is the file to read first.
 - Marks that overlap, even through other marks, come out as one label, which hides just their bytes.
   Marks that only touch stay apart. The text is that of their highest label, as `add_label` was given
   it, and a tie goes to the label that was added first.
-- `to_new` and `to_old` lead from each byte that a map covers to the same byte on the other side, or
-  to its replacement, which has the spans and the label of the piece that came out. `take_map` hands
-  the map over as it is, and the next one begins where it ends, so the maps leave out no piece.
-- A release gives `emit` those pieces and nothing else, apart from openings and records.
-- A release ends if `emit` does. If it succeeds, the ring holds nothing that everyone has cleared,
-  and a label is only still waiting if one of its marks goes on past that.
+- Within a map, `to_new` and `to_old` lead from a kept byte to the same byte on the other side. From
+  a byte of a hidden range or of its label, they lead to that replacement, just as it came out.
+- `take_map` hands the map over as it is, and the next begins where it ends, so no piece is left out.
+- A release gives `emit` nothing but those pieces, openings and records. The proved part is that it
+  never makes an extra call of `emit`.
+- A release ends, as long as each call of `emit` does. If it succeeds, all that everyone has cleared
+  has left the ring. A label still waits only if one of its marks goes on past those bytes.
 - `is_done` is true exactly when the input has ended, and all of the output and records are out.
 
 **What goes in**
 - The input gains exactly the bytes that `write` took, which are as many as fit. Only `write` and
   `fill` add to it, and only `end_input` ends it.
-- Input is refused exactly when there's no checker or the input has ended, unless a reader fails or
-  miscounts. If the ring has room, a reader is given some.
+- Input is refused exactly when there's no checker or the input has ended, though `fill` also fails
+  if its reader fails or miscounts. If the ring has room, that reader is given some space.
 - A mark is accepted exactly when it's a range that isn't empty, has been written, starts at or after
   its checker's cursor and isn't in two documents. A refused `mark` or `advance` changes nothing.
 - A byte doesn't change while it's held. A view has the input's bytes for its offsets, is as long as
   the window promises unless its document ends first, and allocates nothing.
-- `fill` reports a full ring exactly when it is. The checker that's named is the first of those at
-  the oldest byte, and the output is named only if no checker is there.
+- `fill` and `holdup` report a full ring exactly when it's full. A holdup names a checker that hasn't
+  cleared the oldest byte, and of several, the one added first. If there's none, it names the output.
 - No call takes a checker or a label without its own buffer's stamp. So a buffer never takes those of
   a buffer with another id that's set up just like it.
 
@@ -219,18 +224,17 @@ promises.stet states the main results, and is the file to read first.
 - **A record has every ground of its document and no other,** once each and in order. It has that
   document's number, name and old span.
 - **A record's first line has no byte that's marked, uncleared or another document's.** It has at most
-  60 bytes and no line break. It's made, in order, of pieces that came out and that begin in the
-  first 60 bytes of the document's first line. That it has all of those pieces is only tested.
+  60 bytes and no line break. It's made only of the output for the start of that document's first
+  line, in order. That it leaves none of that out is only tested.
 - A release that succeeds leaves behind no opening or record that's ready.
 - A view has the number of its offset's document, has no byte of another, and says exactly whether
   that document and the input end there. A holdup has the number and name of its checker's document.
 
 **Where the proofs stop**
 - They don't rule out a panic. Indexes, sums and stamps are checked at run time.
-- Releases and `fill` are proved for the closures in proved.stet. Those are sinks that may fail at
-  any call, and a reader that may write anything, miscount or fail. That a reader gets some
-  space, isn't refused, and has its own bytes added is proved for one that copies them in and counts
-  them rightly.
+- Releases and `fill` are proved with stand-ins for your code, in proved.stet: an `emit` that may fail
+  at any call, and a reader that may write anything, miscount or fail. That `fill` gives space to a
+  reader, accepts its bytes and adds just those is proved for a reader that counts them rightly.
 - They assume the claims of Stet's own sorts and heap.
 - They don't say that a checker reads what it clears, or finds what it should.
 - They don't tell apart buffers that have the same id (see "Several buffers" above). With different
