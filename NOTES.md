@@ -1,10 +1,7 @@
 # Notes
 
 ## Open questions
-1. Is a label what you want in a first line that has marked text? The ticket asks for the document's
-   own bytes, but that would put a client's name in the record and the log, against rule 2. So
-   `Ann Lee wrote` gives `[NAME] wrote`, as in the output. A line with no marked byte is just as the
-   ticket says. Stopping the line at its first marked byte would keep rule 2 too, but tell you less.
+None.
 
 ## Rules that must always hold
 1. No byte is released before every checker has cleared it.
