@@ -1,0 +1,75 @@
+// Among documents, an advance clears bytes of just one, so that none gets out unread.
+
+import redaction { Buffer, Checker, Label }
+
+type Export { buffer: Buffer, checker: Checker, label: Label }
+
+fn Export.of(texts: [Str], capacity: Int = 32) -> Export {
+  var buffer = Buffer.new(capacity, window: 4, id: 1)
+  (checker, label) = (buffer.add_checker("names"), buffer.add_label("[NAME]", priority: 1))
+  var it = Export { buffer, checker, label }
+  for text in texts { it.add(text) }
+  it
+}
+
+fn Export.add(edit self, text: Str) {
+  @buffer.begin_document("a")
+  expect @buffer.write(text) == :all
+}
+
+fn Export.mark(edit self, start: Int, end: Int) { @buffer.mark(@checker, start, end, @label) }
+
+fn Export.advance(edit self, offset: Int) { @buffer.advance(@checker, offset) }
+
+// Returns what comes out, with each opening as `<number>` and each record as `</number>`.
+fn Export.release(edit self) -> Text {
+  var output = ""
+  @buffer.release_documents(event => match event {
+    :opening(document) => output.add("<{document.number}>")
+    :piece(piece) => output.add(piece.bytes.utf8_lossy())
+    :record(record) => output.add("</{record.number}>")
+  })
+
+  output
+}
+
+test "an advance can't clear bytes of two documents, but the other reasons come first" {
+  var it = Export.of(["Thanks", "Ann wrote"])
+  it.buffer.end_input()
+  expect it.advance(15) fails :in_two_documents
+  expect it.advance(7) fails :in_two_documents
+  expect it.advance(16) fails :not_written
+  expect it.buffer.cursor(it.checker) == 0 and it.release() == "<0>"
+
+  it.advance(6)
+  it.mark(6, 9)
+  it.advance(15)
+  expect it.advance(0) fails :already_cleared
+  expect it.release() == "Thanks</0><1>[NAME] wrote</1>"
+}
+
+test "an advance passes empty documents" {
+  var it = Export.of(["", "ab", "", "", "cd", ""])
+  it.buffer.end_input()
+  it.advance(1)
+  expect it.advance(3) fails :in_two_documents
+  for offset in [2, 2, 4] { it.advance(offset) }
+  expect it.release() == "<0></0><1>ab</1><2></2><3></3><4>cd</4><5></5>" and it.buffer.is_done()
+}
+
+test "a checker that reads ahead can't clear a document whose end it missed" {
+  var it = Export.of(["Offer 40k (private)"], capacity: 64)
+  before = it.buffer.view_from(it.checker, 19)
+  expect before.bytes == "" and before.document == 0 and not before.is_last
+
+  it.add("Thanks\n")
+  after = it.buffer.view_from(it.checker, 19)
+  expect after.bytes == "Thanks\n" and after.document == 1
+  expect it.advance(26) fails :in_two_documents
+  expect it.release() == "<0>"
+
+  it.mark(0, 19)
+  for offset in [19, 26] { it.advance(offset) }
+  it.buffer.end_input()
+  expect it.release() == "[NAME]</0><1>Thanks\n</1>"
+}
