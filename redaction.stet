@@ -110,6 +110,12 @@ pub unique type Buffer {
   claim every pub method except [take_map] { @map.old_span.start == old @map.old_span.start }
   // Only `advance` clears a byte, and no checker is ever dropped.
   claim every pub method except [advance] { @cursors.starts_with(old @cursors) }
+  // No call clears bytes of two documents.
+  claim every pub method {
+    every index, before in old @cursors {
+      @documents.is_in_one(before.offset, @cursors[index].offset)
+    }
+  }
 
 pub type Document = documents.Document
 pub type Label = labels.Label

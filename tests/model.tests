@@ -172,10 +172,24 @@ fn Pair.mark_range(edit self, index: Int, start: Int, end: Int, label: Int) {
 fn Pair.mark_refusal(self, index: Int, start: Int, end: Int) -> Refusal? {
   if start >= end { return :empty_range }
   if @refusal(index, start, end) is some(reason) { return reason }
-  if @plain.number_at(start) != @plain.number_at(end - 1) { :in_two_documents } else { none }
+  if @is_in_two_documents(start, end) { :in_two_documents } else { none }
+}
+
+fn Pair.is_in_two_documents(self, start: Int, end: Int) -> Bool {
+  start < end and @plain.number_at(start) != @plain.number_at(end - 1)
 }
 
 fn Pair.advance(edit self, index: Int, offset: Int) {
+  if @is_in_two_documents(@plain.cursors[index], offset) {
+    expect @buffer.advance(@checkers[index], offset) fails :in_two_documents
+    @check_state()
+    for document in @plain.begun {
+      if @plain.cursors[index] < document.start < offset {
+        @buffer.advance(@checkers[index], document.start)
+      }
+    }
+  }
+
   @buffer.advance(@checkers[index], offset)
   @plain.cursors[index] = offset
 }
