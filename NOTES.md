@@ -32,6 +32,7 @@ None.
 15. A record's first line has at most 60 bytes, no line break and no byte of another document. It's
     the same however the input was cut into writes, whatever the checkers' pace, and however often
     the output fails.
+16. No advance clears bytes of two documents, unless its caller expressly asked for that.
 
 ## Other rules
 - `Buffer.new` allocates the whole ring at once. A capacity that can't be allocated stops the

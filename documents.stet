@@ -75,6 +75,14 @@ pub simd fn Documents.add_ground(edit self, checker: Size, mark: Mark) -> Bool {
   true
 }
 
+// Whether the range has bytes in two documents. It's `simd` only so that it isn't inlined.
+pub simd fn Documents.divides(self, start: Size, end: Size) -> Bool {
+  proved require @can_find(start)
+  claim result != @is_in_one(start, end)
+
+  @next_start(@number_at(start)) is some(next) and next < end
+}
+
 // How many records are out, which is also the number of the oldest document that's waiting.
 pub fn Documents.closed(self) -> Size { @count - @waiting.size }
 

@@ -108,10 +108,12 @@ pub unique type Buffer {
   claim every pub method except [end_input] { @has_input_ended == old @has_input_ended }
   // No part of the map is dropped, since only `take_map` begins a new one.
   claim every pub method except [take_map] { @map.old_span.start == old @map.old_span.start }
-  // Only `advance` clears a byte, and no checker is ever dropped.
-  claim every pub method except [advance] { @cursors.starts_with(old @cursors) }
-  // No call clears bytes of two documents.
-  claim every pub method {
+  // Only an advance clears a byte, and no checker is ever dropped.
+  claim every pub method except [advance, advance_across_documents] {
+    @cursors.starts_with(old @cursors)
+  }
+  // No call clears bytes of two documents, unless its caller asked for just that.
+  claim every pub method except [advance_across_documents] {
     every index, before in old @cursors {
       @documents.is_in_one(before.offset, @cursors[index].offset)
     }
@@ -221,7 +223,7 @@ Refusal is Shown {
       :not_written => "the input hasn't reached that offset"
       :empty_range => "a mark has to end after it starts"
       :bad_count => "the reader's count doesn't fit the space that it was given"
-      :in_two_documents => "a mark can't have bytes in two documents"
+      :in_two_documents => "a mark or an advance can't have bytes in two documents"
     }
   }
 }
@@ -395,8 +397,28 @@ pub fn Buffer.mark(edit self, checker: Checker, start: Int, end: Int, label: Lab
   @marks.push(mark)
 }
 
-// Moves the checker's cursor forward, which clears every byte before `offset` for good.
+// Moves the checker's cursor forward, which clears every byte before `offset` for good. The
+// bytes that it passes have to be in one document, since a checker that passes a document's end
+// has often missed it, and so hasn't judged all that it's clearing.
 pub fn Buffer.advance(edit self, checker: Checker, offset: Int) fails Refusal {
+  spec from = (old self).cursor(checker)
+
+  claim (old self).has_checker(checker) and @has_checker(checker)
+  claim succeeds == (from <= offset <= @written() and @documents.is_in_one(from, offset))
+  claim if succeeds { @cursor(checker) == offset } else { identical(self, old self) }
+  claim @cursors.size == old @cursors.size
+  claim every index, cursor in @cursors {
+    index == checker.index or cursor == (old @cursors)[index]
+  }
+
+  @check_uncleared(checker, offset, offset)
+  if @has_documents() and @documents.divides(@cursor(checker), offset) { fail :in_two_documents }
+  @cursors[checker.index].offset = offset
+}
+
+// Does what `advance` does, but may pass any number of documents. It's for a caller that has judged
+// each of those to its end, or means to let them out unread.
+pub fn Buffer.advance_across_documents(edit self, checker: Checker, offset: Int) fails Refusal {
   claim (old self).has_checker(checker) and @has_checker(checker)
   claim succeeds == ((old self).cursor(checker) <= offset <= @written())
   claim if succeeds { @cursor(checker) == offset } else { identical(self, old self) }

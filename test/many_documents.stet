@@ -31,7 +31,7 @@ fn run_a_million_waiting() {
 
   buffer.end_input()
   mark_each_document(edit buffer, names, name)
-  buffer.advance(streets, million)
+  buffer.advance_across_documents(streets, million)
 
   var count = 0, last: Record? = none
   buffer.release_documents(event => {

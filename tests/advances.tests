@@ -48,6 +48,30 @@ test "an advance can't clear bytes of two documents, but the other reasons come 
   expect it.release() == "Thanks</0><1>[NAME] wrote</1>"
 }
 
+test "a mark and an advance are refused in the same words" {
+  var it = Export.of(["Thanks", "Ann wrote"]), reasons = List<Text>()
+  it.mark(5, 7) catch refusal { reasons.push("{refusal}") }
+  it.advance(7) catch refusal { reasons.push("{refusal}") }
+  reason = "a mark or an advance can't have bytes in two documents"
+  expect reasons == [reason, reason]
+}
+
+test "a caller can ask to pass many documents" {
+  var it = Export.of(["Thanks", "Ann wrote"])
+  it.buffer.end_input()
+  it.mark(6, 9)
+  it.buffer.advance_across_documents(it.checker, 15)
+  expect it.release() == "<0>Thanks</0><1>[NAME] wrote</1>"
+}
+
+test "with no documents, an advance may pass all of the input" {
+  var it = Export.of([])
+  expect it.buffer.write("ThanksAnn wrote") == :all
+  it.buffer.end_input()
+  it.advance(15)
+  expect it.release() == "ThanksAnn wrote"
+}
+
 test "an advance passes empty documents" {
   var it = Export.of(["", "ab", "", "", "cd", ""])
   it.buffer.end_input()

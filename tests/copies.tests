@@ -36,7 +36,7 @@ test "releasing documents allocates nothing for the text that it keeps" {
   }
 
   buffer.end_input()
-  buffer.advance(checker, capacity)
+  buffer.advance_across_documents(checker, capacity)
 
   var size = 0
   allocated = sim.bytes_allocated(() => buffer.release_documents(event => {

@@ -34,7 +34,7 @@ fn Export.by_names(self) -> Ground { Ground { checker: @names, label: @name } }
 fn Export.by_streets(self) -> Ground { Ground { checker: @streets, label: @street } }
 
 fn Export.advance_both(edit self, offset: Int) {
-  for checker in [@names, @streets] { @buffer.advance(checker, offset) }
+  for checker in [@names, @streets] { @buffer.advance_across_documents(checker, offset) }
 }
 
 // Returns a view's text and document, and whether that document and the input end there.
@@ -147,7 +147,7 @@ test "a full ring names the document that its checker is stuck in, and lets anot
   var it = Export.new(capacity: 8, window: 2)
   it.add("a", "abcde")
   it.add("b", "fgh")
-  it.buffer.advance(it.names, 8)
+  it.buffer.advance_across_documents(it.names, 8)
   it.buffer.advance(it.streets, 5)
   expect it.release() == [
     :opening(0, "a"),

@@ -12,7 +12,7 @@ data Setup {
   count: Int = 1,
 }
 
-type Call = cursor | view | view_from | advance | mark | empty_mark
+type Call = cursor | view | view_from | advance | advance_across_documents | mark | empty_mark
 
 // Returns a buffer that has some input, and its last checker and label.
 fn set_up(setup: Setup) -> (Buffer, Checker, Label) {
@@ -32,6 +32,7 @@ fn does_panic(call: Call, checker: Checker, label: Label, setup: Setup = Setup {
       :view => { _ = buffer.view(checker) }
       :view_from => { _ = buffer.view_from(checker, 1) }
       :advance => buffer.advance(checker, 3)
+      :advance_across_documents => buffer.advance_across_documents(checker, 3)
       :mark => buffer.mark(checker, 0, 3, label)
       :empty_mark => buffer.mark(checker, 0, 0, label) catch :empty_range {}
     }

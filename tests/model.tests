@@ -179,18 +179,16 @@ fn Pair.is_in_two_documents(self, start: Int, end: Int) -> Bool {
   start < end and @plain.number_at(start) != @plain.number_at(end - 1)
 }
 
+// It only asks to pass documents once an ordinary advance has been refused for that.
 fn Pair.advance(edit self, index: Int, offset: Int) {
   if @is_in_two_documents(@plain.cursors[index], offset) {
     expect @buffer.advance(@checkers[index], offset) fails :in_two_documents
     @check_state()
-    for document in @plain.begun {
-      if @plain.cursors[index] < document.start < offset {
-        @buffer.advance(@checkers[index], document.start)
-      }
-    }
+    @buffer.advance_across_documents(@checkers[index], offset)
+  } else {
+    @buffer.advance(@checkers[index], offset)
   }
 
-  @buffer.advance(@checkers[index], offset)
   @plain.cursors[index] = offset
 }
 
@@ -231,6 +229,7 @@ fn Pair.try_advance(edit self, index: Int, edge: Edge) {
   offset = @offset_of(edge, index)
   if @refusal(index, offset, offset) is some(reason) {
     expect refusal_of(() => @buffer.advance(@checkers[index], offset)) == reason
+    expect refusal_of(() => @buffer.advance_across_documents(@checkers[index], offset)) == reason
   } else {
     @advance(index, offset)
   }
