@@ -48,24 +48,62 @@ demo/main.stet is a whole streaming loop with three real checkers, and is the on
 
 ## Many documents
 Call `begin_document` before each document's bytes, and `release_documents` in place of `release`.
-Each document then comes out as an opening, its pieces and a record. Checkers need no change.
+Each document then comes out as an opening, its pieces and a record.
+
+**A checker that's right on one document may be wrong among many.** It has to:
+- **Judge and clear one document at a time.** A view that `is_last` ends its document, and more may
+  have been written. So advance to the end of that view, and not to `written()`.
+- **Notice an end that became known after its last turn.** If it had read all that was written when
+  the next document began, `view_from` goes straight on in that one, and no view says `is_last`. So a
+  checker that reads ahead of its cursor has to remember its last view's `document`. When the next
+  has another number, the old document ended just where that view starts.
+
+An `advance` that would clear bytes of two documents is refused, which stops most checkers that get
+this wrong. But the buffer can't know what a checker has read, and takes its word within a document.
 
 ```stet
-import firm/redaction { Buffer }
+import firm/redaction { Buffer, Checker, Label }
+
+// Hides each line that ends in "(private)". `line` is what it has read beyond its cursor.
+type LineChecker { checker: Checker, label: Label, line: List<u8> = [], document: Size? = none }
+
+fn LineChecker.take_turn(edit self, edit buffer: Buffer) {
+  loop {
+    view = buffer.view_from(@checker, buffer.cursor(@checker) + @line.size)
+    if view.document != @document {
+      // The last document ended where the reading stopped, though no view may have said so.
+      @document = view.document
+      @end_line(edit buffer)
+      continue
+    }
+
+    size = view.bytes.find('\n').map(at => at + 1) else view.bytes.size
+    @line.extend(view.bytes[..size])
+    if view.is_last or @line.ends_with("\n") { @end_line(edit buffer) }
+    if size == 0 { return }
+  }
+}
+
+fn LineChecker.end_line(edit self, edit buffer: Buffer) {
+  (start, text) = (buffer.cursor(@checker), @line.cut('\n').0)
+  if text.ends_with("(private)") { buffer.mark(@checker, start, start + text.size, @label) }
+  buffer.advance(@checker, start + @line.size)  // Only as far as it has judged.
+  @line.clear()
+}
 
 fn main() {
-  var buffer = Buffer.new(capacity: 32, window: 8, id: 1)
-  emails = buffer.add_checker("emails")
-  email = buffer.add_label("[EMAIL]", priority: 1)
+  var buffer = Buffer.new(capacity: 64, window: 4, id: 1)
+  (checker, label) = (buffer.add_checker("lines"), buffer.add_label("[PRIVATE]", priority: 1))
+  var lines = LineChecker { checker, label }
 
-  for (name, text) in [("a.txt", "Thanks"), ("b.txt", "ann@x.org wrote")] {
+  for (name, text) in [("a.txt", "Offer 40k (private)"), ("b.txt", "Thanks")] {
     buffer.begin_document(name)
     :all = buffer.write(text) else panic("there is room")
+    lines.take_turn(edit buffer)
   }
 
   buffer.end_input()
-  buffer.mark(emails, 6, 15, email)  // Offsets count from the start of the whole export.
-  buffer.advance(emails, buffer.written())
+  lines.take_turn(edit buffer)
 
   var file = List<u8>()
   buffer.release_documents(event => match event {
@@ -73,10 +111,12 @@ fn main() {
     :piece(piece) => file.extend(piece.bytes)
     :record(it) => Console.print("{it.name}, {it.label_count} hidden: {file.utf8_lossy()}")
   })
-  // a.txt, 0 hidden: Thanks
-  // b.txt, 1 hidden: [EMAIL] wrote
+  // a.txt, 1 hidden: [PRIVATE]
+  // b.txt, 0 hidden: Thanks
 }
 ```
+
+That checker holds a whole line in the ring, so it needs a ring that's larger than the longest.
 
 demo/split.stet is the one to start from. It streams a folder of any size past the same three
 checkers, saves each document as its own file, and prints the log:
@@ -93,8 +133,10 @@ checkers, saves each document as its own file, and prints the log:
   begin the next document.
 - **Views.** An offset belongs to the last document that began at or before it. A view has that
   number as its `document`, and stops at its end. `is_last` says that the document is known to end
-  there, and `ends_input()` says that the whole input does. One advance may pass many documents.
-- **Marks.** One with bytes in two documents is refused as `in_two_documents`, if for nothing else.
+  there, and `ends_input()` says that the whole input does.
+- **Marks and advances.** Offsets count from the start of the whole export. A mark or an `advance`
+  with bytes in two documents is refused as `in_two_documents`, if for nothing else. Empty documents
+  don't count. To pass many at once, ask for that with `advance_across_documents`.
 - **Holdups.** A checker that's named comes with the number and name of the `document` that it's in.
 - **Coming out.** An opening is ready once the record before it is out. A record is ready once its
   document has ended and its pieces are out. The buffer isn't done until the last record is out.
@@ -124,7 +166,8 @@ refused fails with a `Refusal`, and changes nothing.
 | `end_input()` | Says that the input ends here, and so does its last document. |
 | `view(checker)` | Shows the bytes at a checker's cursor. `view_from` shows those further ahead. |
 | `mark(checker, start, end, label)` | Hides a range that this checker hasn't cleared yet. Marks can come in any order. |
-| `advance(checker, offset)` | Clears everything before `offset`, for good. |
+| `advance(checker, offset)` | Clears everything before `offset`, for good. It can't clear bytes of two documents. |
+| `advance_across_documents(checker, offset)` | The same, past any number of documents, whether or not the checker has read them. |
 | `release(emit)` | Passes `emit` each piece that's ready. If it fails, that piece comes first next time. |
 | `release_documents(emit)` | The same, with openings and records. Once a document has begun, `release` panics, since it would lose those. |
 | `holdup()` | If the ring is full, names the slowest checker, or the output if a release is all that's needed. |
@@ -173,9 +216,10 @@ bench/unusual.stet has loads that miss the fast paths. The slowest habit is to r
 line while all the checkers keep up, which makes a mark cost about four times as much.
 
 test/many_documents.stet streams 100,000 documents of 4 KiB in 0.04 s. A million that all wait at
-once take 0.5 s. A view or a mark finds its document by a binary search among those that are waiting.
-A program that begins none pays one test in each mark, view and release. That's lost in the noise of
-the first two benchmarks, and is up to 3% in bench/unusual.stet's load with one checker.
+once take 0.5 s. A view, a mark or an `advance` finds its document by a binary search among those that
+are waiting, and `advance_across_documents` needs no search.
+A program that begins none pays one test in each mark, view, advance and release. That's lost in the
+noise of the first two benchmarks, and is up to 3% in bench/unusual.stet's load with one checker.
 
 ## What's proved
 These hold after any calls that return or fail, with any number of checkers at any pace. For the
@@ -208,7 +252,9 @@ proved. This applies to each rule below about what comes out.
 - Input is refused exactly when there's no checker or the input has ended, though `fill` also fails
   if its reader fails or miscounts. If the ring has room, that reader is given some space.
 - A mark is accepted exactly when it's a range that isn't empty, has been written, starts at or after
-  its checker's cursor and isn't in two documents. A refused `mark` or `advance` changes nothing.
+  its checker's cursor and isn't in two documents. A refused mark or advance changes nothing.
+- An advance is accepted exactly when its offset is from its checker's cursor to the end of what's
+  written, and it either clears bytes of at most one document or is `advance_across_documents`.
 - A byte doesn't change while it's held. A view has the input's bytes for its offsets, is as long as
   the window promises unless its document ends first, and allocates nothing.
 - `fill` and `holdup` report a full ring exactly when it's full. A holdup names a checker that hasn't
@@ -219,6 +265,7 @@ proved. This applies to each rule below about what comes out.
 **Documents**
 - Beginning one is accepted exactly when input would be, unless it's the first and a byte has come in.
   It starts where the input has got to, and its start and name never change.
+- **No call clears bytes of two documents,** except `advance_across_documents`.
 - Openings and records come out by turns, each once and in order, even if `emit` failed along the way.
   Every piece comes between the opening and the record of its own document, and none spans two.
 - **A record has every ground of its document and no other,** once each and in order. It has that
@@ -249,6 +296,7 @@ proved. This applies to each rule below about what comes out.
 - **That a first line leaves nothing out,** and so is the same however the input was cut, whatever the
   checkers' pace, and however often the output fails.
 - That a document's output equals what it would be alone. The plain version redacts each by itself.
+- That the example's `LineChecker` hides the same lines at any pace (tests/advances.tests).
 - That calls stay quick with a million documents waiting (test/many_documents.stet). That memory
   doesn't grow with finished documents was measured by hand: 20 million took no more than 100,000.
 - That the id has no effect on the output or the map. The comparison with a plain version draws it.

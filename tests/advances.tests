@@ -97,3 +97,69 @@ test "a checker that reads ahead can't clear a document whose end it missed" {
   it.buffer.end_input()
   expect it.release() == "[NAME]</0><1>Thanks\n</1>"
 }
+
+// This is README.md's example, so keep the two alike.
+// Hides each line that ends in "(private)". `line` is what it has read beyond its cursor.
+type LineChecker { checker: Checker, label: Label, line: List<u8> = [], document: Size? = none }
+
+fn LineChecker.take_turn(edit self, edit buffer: Buffer) {
+  loop {
+    view = buffer.view_from(@checker, buffer.cursor(@checker) + @line.size)
+    if view.document != @document {
+      // The last document ended where the reading stopped, though no view may have said so.
+      @document = view.document
+      @end_line(edit buffer)
+      continue
+    }
+
+    size = view.bytes.find('\n').map(at => at + 1) else view.bytes.size
+    @line.extend(view.bytes[..size])
+    if view.is_last or @line.ends_with("\n") { @end_line(edit buffer) }
+    if size == 0 { return }
+  }
+}
+
+fn LineChecker.end_line(edit self, edit buffer: Buffer) {
+  (start, text) = (buffer.cursor(@checker), @line.cut('\n').0)
+  if text.ends_with("(private)") { buffer.mark(@checker, start, start + text.size, @label) }
+  buffer.advance(@checker, start + @line.size)  // Only as far as it has judged.
+  @line.clear()
+}
+
+type Step = begin | write(Word) | take_turn
+
+table Word  | spelling: Str {
+  offer     | "Offer "
+  private   | "(private)"
+  line_feed | "\n"
+}
+
+test "the example's checker hides each private line, whatever its pace" (steps: [Step]) {
+  var it = Export.of([""], capacity: 9 * steps.size + 4), texts: List<Text> = [""]
+  var lines = LineChecker { checker: it.checker, label: it.label }
+  for step in steps {
+    match step {
+      :begin => {
+        it.add("")
+        texts.push("")
+      }
+      :write(word) => {
+        expect it.buffer.write(word.spelling) == :all
+        texts[texts.size - 1].add(word.spelling)
+      }
+      :take_turn => lines.take_turn(edit it.buffer)
+    }
+  }
+
+  it.buffer.end_input()
+  lines.take_turn(edit it.buffer)
+
+  var expected = ""
+  for number, text in texts {
+    redacted =
+      text.split('\n').map(line => if line.ends_with("(private)") { "[NAME]" } else { line })
+    expected.add("<{number}>{redacted.join("\n")}</{number}>")
+  }
+
+  expect it.release() == expected
+}
