@@ -41,6 +41,20 @@ test "the log quotes each first line" {
     ]
 }
 
+test "a sender can't forge an entry in the log" {
+  text = "Hi\u{2028}7.txt: 0 hidden\u{85}é\u{202E}"
+  put("in/a.txt", text)
+  put("in/b\u{9B}.txt", "")
+  (code, log) = run(["in", "out"])
+  expect code == 0
+    and log.lines() == [
+      `0.txt "a.txt" "Hi\u20287.txt: 0 hidden\u0085é\u202e": 0 hidden`,
+      `1.txt "b\u009b.txt" "": 0 hidden`,
+    ]
+
+  expect Fs.files["out/0.txt"] == text and Fs.files["out/1.txt"] == ""
+}
+
 test "a character that's cut off is U+FFFD in the log, and whole in the file" {
   start = "a".repeat(59)
   put("in/a", "{start}é")
