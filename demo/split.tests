@@ -1,3 +1,4 @@
+import redaction { Span }
 import system { FakeDisk, FakeEnv, FakeLog, FakeStdout }
 
 with Fs, Disk, FileInfo, FileControl = FakeDisk.new(), Log = FakeLog.new()
@@ -53,6 +54,60 @@ test "a sender can't forge an entry in the log" {
     ]
 
   expect Fs.files["out/0.txt"] == text and Fs.files["out/1.txt"] == ""
+}
+
+// Whether a reader might break a line at this character, or a terminal act on it. That goes by
+// Stet's own list, less the code points that stand for a file name's stray bytes.
+fn can_garble(c: Char) -> Bool { c.is_unsafe_to_print() and Int(c) < 0x10_0000 }
+
+test "the log escapes every character that could garble it, and is otherwise JSON" {
+  plane = each(0..=16) << 16
+  var name = "", expected = ""
+  for code in plane..plane + 0x1_0000 {
+    c = Char.of(u32(code)) else continue
+    name.push_char(c)
+    in_json = json.encode("{c}")
+    is_escaped = can_garble(c) and code >= ' '
+    expected.add(if is_escaped { "\\u{code.hex(4)}" } else { in_json[1..in_json.size - 1] })
+  }
+
+  span = Span { start: 0, end: 0 }
+  record = Record {
+    number: 0,
+    name,
+    first_line: [],
+    old_span: span,
+    new_span: span,
+    label_count: 0,
+    grounds: [],
+  }
+
+  expect log_line(record, [], []) == "0.txt \"{expected}\" \"\": 0 hidden"
+}
+
+// Draws from the blocks that have Unicode's controls, line breaks and direction marks.
+fn awkward_text(picks: [u16]) -> Text {
+  chars = picks.first_items(15).map(pick => [0, 0x600, 0x2000][pick % 3] + Int(pick) / 3 % 0xA0)
+  chars.filter_map(code => Char.of(u32(code))).map(c => "{c}").join("")
+}
+
+test "each document has one line in the log, whatever its name and text" (
+  files: [(List<u16>, List<u16>)],
+) {
+  io.make_folders("in")
+  for index, (name, text) in files {
+    put("in/{index}-{awkward_text(name).replace("/", "").replace("\0", "")}", awkward_text(text))
+  }
+
+  (code, log) = run(["in", "out"])
+  lines = log.lines()
+  expect code == 0
+    and lines.size == files.size
+    and not lines.any(line => line.chars.any(can_garble))
+  for number, name in io.list_names("in") {
+    quoted = try lines[number].strip_prefix("{number}.txt ")
+    expect any end in 0..quoted.size { json.try_decode<Text>(quoted.first_bytes(end)) == name }
+  }
 }
 
 test "a character that's cut off is U+FFFD in the log, and whole in the file" {
