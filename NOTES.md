@@ -33,6 +33,7 @@ None.
     the same however the input was cut into writes, whatever the checkers' pace, and however often
     the output fails.
 16. No advance clears bytes of two documents, unless its caller expressly asked for that.
+17. Each document has exactly one line in the splitting demo's log, whatever its name and text.
 
 ## Other rules
 - `Buffer.new` allocates the whole ring at once. A capacity that can't be allocated stops the
@@ -61,6 +62,9 @@ None.
 - The splitting demo takes a folder's files in the order of their names, and has the first demo's
   checkers. It stops with an error at a subfolder, or rather than write over a file. After an error,
   a file that has no line in the log is incomplete.
+- Its log quotes a name or a first line as JSON does, and also writes these as `\u` and four
+  lowercase hex digits: U+007F to U+009F, U+061C, U+200E, U+200F, U+2028 to U+202E, and U+2066 to
+  U+2069. The saved files have them as they were.
 - The demo matches a client's name byte for byte, so its case and encoding have to be the export's.
 - The demo hides the whole word around an @, even where that's too much. A word ends at an ASCII
   space or control, or at one of `"(),:;<>[\]|`. So other punctuation beside an address is hidden

@@ -104,8 +104,23 @@ fn log_line(record: Record, handles: [Checker], labels: [Label]) -> Text {
     "{Secret.all[checker].name} {Secret.all[label].label}"
   })
 
-  // These can be any text, so they're quoted, or they could pass for other parts of the log.
-  (name, line) = (json.encode(record.name), json.encode(record.first_line.utf8_lossy()))
+  (name, line) = (quote(record.name), quote(record.first_line.utf8_lossy()))
   "{record.number}.txt {name} {line}: {record.label_count} hidden"
     + if grounds.is_empty() { "" } else { " by {grounds.join(", ")}" }
+}
+
+// A sender chooses this text, so it's quoted, or it could pass for other parts of the log. JSON
+// leaves some controls, Unicode's line breaks and its direction marks as they are.
+fn quote(text: Str) -> Text {
+  var quoted = ""
+  for c in json.quote(text).chars {
+    match Int(c) {
+      0x7F..=0x9F | 0x61C | 0x200E | 0x200F | 0x2028..=0x202E | 0x2066..=0x2069 => {
+        quoted.add("\\u{Int(c).hex(4)}")
+      }
+      else => quoted.push_char(c)
+    }
+  }
+
+  quoted
 }
