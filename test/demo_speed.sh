@@ -1,0 +1,55 @@
+#!/bin/bash
+# Runs the built demos on large exports, and checks their answers. Each time is compared with that
+# of another run, so that the machine's speed doesn't matter.
+set -eu
+export LC_ALL=C
+
+mkdir -p tmp
+work=$(mktemp -d "$PWD/tmp/demo_speed.XXXXXX")
+trap 'rm -r "$work"' EXIT
+
+fail() {
+  echo "$1" >&2
+  exit 1
+}
+
+for demo in main split; do
+  stet build "demo/$demo.stet" -o "$work/$demo" > "$work/log" 2>&1 || fail "$(cat "$work/log")"
+done
+
+cd "$work"
+mkdir in
+
+# Both of these take the clients' names, and read in/export.
+redact() { ./main "$@" < in/export > redacted; }
+split() { ./split in out "$@" > log; }
+
+# Prints the least processor time of three runs, in ms. Other scripts run beside this one, so the
+# time on the clock would say little.
+least_time() {
+  local TIMEFORMAT='%U %S'
+  : > times
+  for _ in 1 2 3; do
+    rm -rf out
+    { time "$@" 2> errors; } 2>> times || fail "$(cat errors)"
+  done
+
+  awk '{ print int(1000 * ($1 + $2)) }' times | sort -n | head -n 1
+}
+
+# Takes what was run, its time, and the time that it may be at most three times.
+expect_near() {
+  echo "$1: $2 ms, against $3 ms"
+  [ "$2" -le $((3 * $3)) ] || fail "that's too slow"
+}
+
+awk 'BEGIN {
+  for (i = 0; i < 2000000; i++)
+    printf "%d,%d,user%d@x.org,%d.50\n", 10000000 + i, 70000000 + i, i, i % 1000
+}' > in/export
+redacting=$(least_time redact)
+splitting=$(least_time split)
+[ "$(wc -c < redacted)" -eq 69780000 ] && cmp redacted out/0.txt || fail "the ledger is wrong"
+entry='0.txt "export" "[ACCOUNT],[ACCOUNT],[EMAIL],0.50": 6000000 hidden'
+[ "$(cat log)" = "$entry by emails [EMAIL], accounts [ACCOUNT]" ] || fail "$(cat log)"
+expect_near "splitting a ledger" "$splitting" "$redacting"
