@@ -140,3 +140,37 @@ test "it never writes over a file" {
 test "it needs two folders, and refuses an empty name" {
   expect run(["in"]) == (2, "") and run(["in", "out", ""]) == (2, "")
 }
+
+type Row = plain | address | account | blank
+
+fn table_of(rows: [Row], copies: Int) -> Text {
+  texts = rows.map(row => match row {
+    :plain => "paid\n"
+    :address => "ann@x.org,"
+    :account => "12345678,"
+    :blank => ""
+  })
+
+  texts.join("").repeat(copies)
+}
+
+// None of these fills the ring, so the folder takes one change, and each file is made and written.
+test "the disk's work doesn't grow with the labels" (files: [List<Row>], copies: u8) {
+  io.make_folders("in")
+  io.make_folders("out")
+  for index, rows in files.first_items(4) { put("in/{index}", table_of(rows, copies % 32)) }
+  before = Disk.changes_tried
+  expect run(["in", "out"]).0 == 0
+  expect Disk.changes_tried - before <= 1 + 2 * min(files.size, 4)
+}
+
+test "a file is complete before it's logged, and a write that fails stops the run" {
+  filler = "paid\n".repeat(each(1, capacity / 4))
+  for name in ["a", "b"] { put("in/{name}", "{filler}ann@x.org wrote") }
+  saved = "{filler}[EMAIL] wrote"
+  room = each(0, saved.size - 1, saved.size, 2 * saved.size - 1, 2 * saved.size)
+  Disk.free_bytes = room
+  (code, log) = run(["in", "out"])
+  expect code == Int(room < 2 * saved.size) and log.lines().size == room / saved.size
+  for number in 0..log.lines().size { expect Fs.files["out/{number}.txt"] == saved }
+}
