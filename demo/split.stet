@@ -24,8 +24,11 @@ type Export {
   labels: List<Label>,
   folder: Path,
   // The file of the document that's coming out.
-  file: io.File? = none,
+  output: Output? = none,
 }
+
+// A release can have a piece every few bytes, so they're gathered, and written in one call.
+type Output { file: io.File, unwritten: List<u8> = [] }
 
 fn main() -> u8 {
   args = Env.args()
@@ -78,15 +81,32 @@ fn Export.check_and_release(edit self) {
 
   @buffer.release_documents(event => match event {
     // A file is named by its number, since a name may repeat, or be a secret itself.
-    :opening(document) => @file = io.create_new("{@folder}/{document.number}.txt", replacing: none)
-    :piece(piece) => (@file else panic("the opening came first")).add(piece.bytes)
+    :opening(document) => {
+      @output = Output { file: io.create_new("{@folder}/{document.number}.txt", replacing: none) }
+    }
+    :piece(piece) => {
+      edit output = @output else panic("the opening came first")
+      output.unwritten.extend(piece.bytes)
+    }
     :record(record) => {
-      (@file.take() else panic("the opening came first")).close()
+      (@output.take() else panic("the opening came first")).close()
       Console.print(log_line(record, @checkers, @labels))
     }
   })
 
+  if edit @output is some(output) { output.flush() }
   _ = @buffer.take_map()  // It would grow with the export, and the records don't need it.
+}
+
+fn Output.flush(edit self) {
+  if @unwritten.is_empty() { return }
+  @file.add(@unwritten)
+  @unwritten.clear()
+}
+
+fn Output.close(take self) {
+  @flush()
+  @file.close()
 }
 
 fn find(secret: Secret, view: View, clients: [List<u8>]) -> Findings {
