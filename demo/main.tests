@@ -41,6 +41,18 @@ test "a word with nothing to hide passes, even if it's longer than the ring" {
   expect run([], FakeStdin.new("{word} ann@x.org")) == (0, "{word} [EMAIL]")
 }
 
+test "among thousands of clients, it hides every match, even those that overlap" {
+  syllables = "an be ca do el fi ga ha in jo ka le ma ne or pa ri sa te vi".words().list()
+  firm = List.filled_by(5000, i => {
+    (a, b, c) = (syllables[i / 400], syllables[i / 20 % 20], syllables[i % 20])
+    "{a[..1].upper_ascii()}{a[1..]}{b} {c[..1].upper_ascii()}{c[1..]}{b}{a}"
+  })
+
+  stdin = FakeStdin.new("Ann Lee Row, aaa, AnnAnn, Bean Caanbe")
+  expect run(firm + ["Ann", "Ann Lee", "Lee Row", "aa"], stdin)
+    == (0, "[CLIENT], [CLIENT], [CLIENT][CLIENT], [CLIENT]")
+}
+
 test "it refuses an empty name" { expect run([""], FakeStdin.new(letter)) == (2, "") }
 
 test "it hides all of an address that has an apostrophe or an accent" {

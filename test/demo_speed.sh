@@ -53,3 +53,27 @@ splitting=$(least_time split)
 entry='0.txt "export" "[ACCOUNT],[ACCOUNT],[EMAIL],0.50": 6000000 hidden'
 [ "$(cat log)" = "$entry by emails [EMAIL], accounts [ACCOUNT]" ] || fail "$(cat log)"
 expect_near "splitting a ledger" "$splitting" "$redacting"
+
+# Takes a title for the clients that are on standard input. Only `Bean Caanbe` is in the export,
+# and `alone` has each demo's time with just that client.
+expect_quick_with() {
+  mapfile -t clients
+  for demo in redact split; do
+    many=$(least_time "$demo" "${clients[@]}")
+    expect_near "$demo, $1" "$many" "${alone[$demo]}"
+  done
+
+  cmp expected redacted && cmp expected out/0.txt || fail "the mail is wrong"
+}
+
+letter='Dear Anna, the papers came in on time, and we have sent one to'
+yes "$letter Bean Caanbe." | head -n 2000000 > in/export
+yes "$letter [CLIENT]." | head -n 2000000 > expected
+declare -A alone
+for demo in redact split; do alone[$demo]=$(least_time "$demo" 'Bean Caanbe'); done
+
+syllables='an be ca do el fi ga ha in jo ka le ma ne or pa ri sa te vi'
+for a in $syllables; do for b in $syllables; do for c in $syllables; do
+  echo "${a^}$b ${c^}$b$a"
+done; done; done > names
+head -n 5000 names | expect_quick_with "a firm's clients"
