@@ -53,6 +53,34 @@ test "among thousands of clients, it hides every match, even those that overlap"
     == (0, "[CLIENT], [CLIENT], [CLIENT][CLIENT], [CLIENT]")
 }
 
+// With just two letters, names often overlap, touch, repeat and hold each other.
+fn spell(letters: [Bool]) -> Text {
+  letters.map(it => if it { "a" } else { "b" }).join("")
+}
+
+test "it hides what trying each name at each byte would" (
+  names: [List<Bool>],
+  letters: [Bool],
+  cut: u8,
+) {
+  clients = names.filter(name => not name.is_empty()).map(name => spell(name.first_items(5)))
+  text = spell(letters) + "."
+  var expected = "", hidden_to = 0
+  for at in 0..text.size {
+    for client in clients {
+      if not text[at..].starts_with(client) { continue }
+      if at >= hidden_to { expected.add("[CLIENT]") }
+      hidden_to = max(hidden_to, at + client.size)
+    }
+
+    if at >= hidden_to { expected.add(text[at..at + 1]) }
+  }
+
+  var stdin = FakeStdin.new(text[..Int(cut) % text.size])
+  stdin.after(1s, text[Int(cut) % text.size..])
+  expect run(clients, stdin) == (0, expected)
+}
+
 test "it refuses an empty name" { expect run([""], FakeStdin.new(letter)) == (2, "") }
 
 test "it hides all of an address that has an apostrophe or an accent" {

@@ -77,3 +77,9 @@ for a in $syllables; do for b in $syllables; do for c in $syllables; do
   echo "${a^}$b ${c^}$b$a"
 done; done; done > names
 head -n 5000 names | expect_quick_with "a firm's clients"
+
+# Each of these would defeat some shortcut, such as filing the names by their first letters.
+seq -f 'Bean Caanbe %g' 5000 | sed '$a Bean Caanbe' | expect_quick_with "names that begin alike"
+seq -f '%g Bean Caanbe' 5000 | sed '$a Bean Caanbe' | expect_quick_with "names that end alike"
+seq -f "$letter %g" 5000 | sed '$a Bean Caanbe' | expect_quick_with "names that nearly match"
+yes 'Bean Caanbe' | head -n 5000 | expect_quick_with "one name many times"
