@@ -66,6 +66,8 @@ None.
   lowercase hex digits: U+007F to U+009F, U+061C, U+200E, U+200F, U+2028 to U+202E, and U+2066 to
   U+2069. The saved files have them as they were.
 - The demo matches a client's name byte for byte, so its case and encoding have to be the export's.
+- Both demos stop with an error, before any output, if their table of clients' names would take more
+  than 4 GB. That needs some 4 MB of names, which is more than a command line usually holds.
 - The demo hides the whole word around an @, even where that's too much. A word ends at an ASCII
   space or control, or at one of `"(),:;<>[\]|`. So other punctuation beside an address is hidden
   with it, and in text that has no spaces, such as Chinese, a whole paragraph can be.

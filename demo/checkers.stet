@@ -1,6 +1,7 @@
 // The demos' checkers, which find clients' names, e-mail addresses and account numbers.
 
 import redaction { Buffer, Checker, Label, View }
+import extra/multi_search { Searcher }
 
 pub const window = 4096
 
@@ -32,22 +33,36 @@ pub fn apply(
   buffer.advance(checker, findings.cleared)
 }
 
+// The clients' names, in a form that finds them all in one pass.
+pub type Clients { searcher: Searcher, longest: Size }
+
+data TooManyNames {}
+
+TooManyNames is Shown {
+  fn text(self) -> Text { "the clients' names would need more than 4 GB to search for" }
+}
+
+pub fn Clients.new(names: [List<u8>]) -> Clients fails TooManyNames {
+  require every name in names { 1 <= name.size <= window }
+
+  // A name that's given twice would be found twice, at every match.
+  distinct = Set.of(names).keys()
+  searcher = multi_search.compile(distinct.map(name => name[..]), :overlapping, ignore_case: false)
+    else fail TooManyNames {}
+  Clients { searcher, longest: names.map(name => name.size).max() else 0 }
+}
+
 // Finds each name, and holds back enough for one that's cut off by the end of the view. A name in
 // that part is marked again on the next turn, which does no harm.
-pub fn find_names(view: View, names: [List<u8>]) -> Findings {
-  var hide = List<Found>(), held = 0
-  for name in names {
-    held = max(held, name.size - 1)
-    var at = 0
-    while view.bytes[at..].find_bytes(name) is some(distance) {
-      start = view.start + at + distance
-      hide.push(Found { start, end: start + name.size })
-      at += distance + 1
-    }
-  }
+pub fn find_names(view: View, clients: Clients) -> Findings {
+  var hide = List<Found>()
+  clients.searcher.each_end(view.bytes, (at, index) => {
+    end = view.start + at
+    hide.push(Found { start: end - clients.searcher.needle_size(index), end })
+  })
 
-  size = if view.is_last { view.bytes.size } else { max(view.bytes.size - held, 0) }
-  Findings { hide, cleared: view.start + size }
+  held = if view.is_last { 0 } else { max(clients.longest - 1, 0) }
+  Findings { hide, cleared: view.start + max(view.bytes.size - held, 0) }
 }
 
 // Tests each word, and holds back one that may go on after the view. Of a long one that isn't

@@ -4,16 +4,20 @@
 import io
 import redaction { Buffer }
 import system { Stdin, Stdout }
-import ./checkers { apply, find_names, find_words, is_account, is_address, is_address_byte, window }
+import ./checkers {
+  Clients, apply, find_names, find_words, is_account, is_address, is_address_byte, window,
+}
 
 const capacity = 1 << 20
 
 fn main() -> u8 {
-  clients = Env.args().map(name => name.exact_bytes())
-  if clients.any(name => not 1 <= name.size <= window) {
+  names = Env.args().map(name => name.exact_bytes())
+  if names.any(name => not 1 <= name.size <= window) {
     Log.line("a client's name has to be from 1 to {window} bytes long")
     return 2
   }
+
+  clients = Clients.new(names)
 
   // This program makes just one buffer. If yours makes more, even to try a document again, count
   // them and give each a new id, so that none takes another's checkers or labels.

@@ -5,7 +5,7 @@ import io
 import json
 import redaction { Buffer, Checker, Label, Record, View }
 import ./checkers {
-  Findings, apply, find_names, find_words, is_account, is_address, is_address_byte, window,
+  Clients, Findings, apply, find_names, find_words, is_account, is_address, is_address_byte, window,
 }
 
 const capacity = 1 << 20
@@ -18,7 +18,7 @@ table Secret | label: Str  | priority: Int {
 
 type Export {
   buffer: Buffer,
-  clients: List<List<u8>>,
+  clients: Clients,
   // Both of these are in the order of `Secret.all`.
   checkers: List<Checker>,
   labels: List<Label>,
@@ -43,9 +43,9 @@ fn main() -> u8 {
     return 2
   }
 
+  var split = Export.new(Clients.new(clients), "{target}")
   names = io.list_names("{source}")
   io.make_folders("{target}")
-  var split = Export.new(clients, "{target}")
   for name in names {
     split.buffer.begin_document(name)
     io.open("{source}/{name}").read_with(bytes => split.write(bytes))
@@ -56,7 +56,7 @@ fn main() -> u8 {
   0
 }
 
-fn Export.new(take clients: List<List<u8>>, take folder: Path) -> Export {
+fn Export.new(take clients: Clients, take folder: Path) -> Export {
   // If your program makes more than one buffer, count them and give each a new id.
   var buffer = Buffer.new(capacity, window, id: 1)
   handles = Secret.all.map(secret => buffer.add_checker(secret.name))
@@ -109,7 +109,7 @@ fn Output.close(take self) {
   @file.close()
 }
 
-fn find(secret: Secret, view: View, clients: [List<u8>]) -> Findings {
+fn find(secret: Secret, view: View, clients: Clients) -> Findings {
   match secret {
     :clients => find_names(view, clients)
     :emails => find_words(view, is_address_byte, is_address)
