@@ -22,6 +22,18 @@ test "it stops before a word that's too long to check" {
   expect run([], FakeStdin.new("{"a".repeat(window)}@x.org")) == (1, "")
 }
 
+test "its error counts from the start of the input" {
+  var log = FakeLog.new()
+  with Env = FakeEnv {},
+      Stdin = FakeStdin.new("Hi {"x".repeat(5000)}@y"),
+      Stdout = FakeStdout.new(),
+      Log = edit log {
+    expect main() == 1
+  }
+
+  expect log.lines == ["error: the word at byte 3 is too long to check"]
+}
+
 test "it stops at an address or a number that's too long, wherever the input is cut" {
   word = each("{"a".repeat(window - 1)}@", "@{"a".repeat(window - 1)}", "1".repeat(window))
   cut = each(1, 2, window - 2, window - 1)

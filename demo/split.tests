@@ -1,7 +1,10 @@
 import redaction { Span }
 import system { FakeDisk, FakeEnv, FakeLog, FakeStdout }
+import unix { FakeStderr, Stderr }
 
-with Fs, Disk, FileInfo, FileControl = FakeDisk.new(), Log = FakeLog.new()
+with Fs, Disk, FileInfo, FileControl = FakeDisk.new(),
+  Log = FakeLog.new(),
+  Stderr = FakeStderr.new()
 
 // Returns the exit code and the log.
 fn run(arguments: List<Text>) -> (Int, Text) {
@@ -173,4 +176,13 @@ test "a file is complete before it's logged, and a write that fails stops the ru
   (code, log) = run(["in", "out"])
   expect code == Int(room < 2 * saved.size) and log.lines().size == room / saved.size
   for number in 0..log.lines().size { expect Fs.files["out/{number}.txt"] == saved }
+}
+
+test "a word that's too long is reported by its file, and its place there" {
+  put("in/a.txt", "Thanks")
+  put("in/b.txt", "Hi {"x".repeat(5000)}@y")
+  put("in/c.txt", "Bye")
+  expect run(["in", "out"]) == (1, "0.txt \"a.txt\" \"Thanks\": 0 hidden\n")
+  expect Fs.files["out/0.txt"] == "Thanks"
+  expect Stderr.bytes == "error: \"b.txt\": the word at byte 3 is too long to check\n"
 }
