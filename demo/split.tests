@@ -186,3 +186,35 @@ test "a word that's too long is reported by its file, and its place there" {
   expect Fs.files["out/0.txt"] == "Thanks"
   expect Stderr.bytes == "error: \"b.txt\": the word at byte 3 is too long to check\n"
 }
+
+// Runs a folder that has files of these sizes, then one with `word` at `at`, and then two more.
+fn expect_error_to_find(sizes: [Int], name: Str, at: Int, word: Str) {
+  for index, size in sizes { put("in/a{index}", " ".repeat(size)) }
+  put("in/b{name}", " ".repeat(at) + word)
+  put("in/c", "")
+  put("in/d", "Bye")
+  expect run(["in", "out"]).0 == 1
+  expect Stderr.bytes == "error: {quote("b{name}")}: the word at byte {at} is too long to check\n"
+}
+
+const long_words: List<Text> = ["@" + "x".repeat(window), "1".repeat(window)]
+
+test "an error leads to its word, whatever the file's name and whatever came before" (
+  sizes: [u8],
+  name: [u16],
+  at: u8,
+  pick: u8,
+) {
+  file_name = awkward_text(name).replace("/", "").replace("\0", "")
+  expect_error_to_find(sizes.map(size => Int(size % 4)), file_name, at, long_words[pick % 2])
+}
+
+test "an error leads to its word after the ring has gone round" {
+  (size, at) = each((capacity - 100, 0), (capacity + 9, 5), (7, 2 * capacity - 100))
+  expect_error_to_find([size, 0], "", at, each(long_words))
+}
+
+test "an error has all of a name, even one that's long once quoted, or isn't UTF-8" {
+  name = each("\u{1}".repeat(254), system.decode_file_name([0xE9]))
+  expect_error_to_find([], name, 0, long_words[0])
+}
