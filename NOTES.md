@@ -73,3 +73,6 @@ None.
   with it, and in text that has no spaces, such as Chinese, a whole paragraph can be.
 - The demo stops with an error at such a word, or a number, of 4,096 bytes or more, since it can't
   hold one in its window. Other words can have any length.
+- In the splitting demo, that error names the file, quoted as in the log, and counts from that file's
+  start. In both demos, if the word's first part was cleared before its @ came into view, the byte
+  that's given is inside the word, and not its first.

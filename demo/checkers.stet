@@ -10,9 +10,9 @@ const address_ascii = ascii_set_where(c => c.is_letter() or c.is_digit() or addr
 const address_signs = "@.!#$%&'*+-/=?^_`\{}~"
 
 // A checker can't judge something that doesn't fit in its window, and mustn't wave it through.
-data TooLong { offset: Size }
+pub data TooLong { offset: Size }
 
-TooLong is Shown {
+pub TooLong is Shown {
   fn text(self) -> Text { "the word at byte {@offset} is too long to check" }
 }
 

@@ -4,8 +4,10 @@
 import io
 import json
 import redaction { Buffer, Checker, Label, Record, View }
+import unix { Stderr }
 import ./checkers {
-  Clients, Findings, apply, find_names, find_words, is_account, is_address, is_address_byte, window,
+  Clients, Findings, TooLong, apply, find_names, find_words, is_account, is_address,
+  is_address_byte, window,
 }
 
 const capacity = 1 << 20
@@ -23,9 +25,14 @@ type Export {
   checkers: List<Checker>,
   labels: List<Label>,
   folder: Path,
+  // The files whose records aren't out yet, oldest first.
+  inputs: Deque<Input> = Deque(),
   // The file of the document that's coming out.
   output: Output? = none,
 }
+
+// A file whose bytes begin at this offset of the export.
+data Input { name: Text, start: Size }
 
 // A release can have a piece every few bytes, so they're gathered, and written in one call.
 type Output { file: io.File, unwritten: List<u8> = [] }
@@ -46,13 +53,12 @@ fn main() -> u8 {
   var split = Export.new(Clients.new(clients), "{target}")
   names = io.list_names("{source}")
   io.make_folders("{target}")
-  for name in names {
-    split.buffer.begin_document(name)
-    io.open("{source}/{name}").read_with(bytes => split.write(bytes))
+  split.run("{source}", names) catch TooLong(error) {
+    // Failing from main would cut a long name short, and quote some bytes in another way.
+    _ = Stderr.write("error: {split.locate(error)}\n")
+    return 1
   }
 
-  split.buffer.end_input()
-  while not split.buffer.is_done() { split.check_and_release() }
   0
 }
 
@@ -62,6 +68,24 @@ fn Export.new(take clients: Clients, take folder: Path) -> Export {
   handles = Secret.all.map(secret => buffer.add_checker(secret.name))
   labels = Secret.all.map(secret => buffer.add_label(secret.label, secret.priority))
   Export { buffer, clients, checkers: handles, labels, folder }
+}
+
+fn Export.run(edit self, source: Path, names: [Text]) {
+  for name in names {
+    @buffer.begin_document(name)
+    @inputs.push_back(Input { name, start: @buffer.written() })
+    io.open("{source}/{name}").read_with(bytes => @write(bytes))
+  }
+
+  @buffer.end_input()
+  while not @buffer.is_done() { @check_and_release() }
+}
+
+// Words an error by the file that it's in, which may be well behind the one that's being read.
+fn Export.locate(self, error: TooLong) -> Text {
+  begun = @inputs.count(input => input.start <= error.offset)
+  input = @inputs[begun - 1]
+  "{quote(input.name)}: {TooLong { offset: error.offset - input.start }}"
 }
 
 // All of these bytes have to be in before the next document begins, or they'd become part of it.
@@ -90,6 +114,7 @@ fn Export.check_and_release(edit self) {
     }
     :record(record) => {
       (@output.take() else panic("the opening came first")).close()
+      @inputs.pop_front()
       Console.print(log_line(record, @checkers, @labels))
     }
   })

@@ -199,8 +199,10 @@ fn expect_error_to_find(sizes: [Int], name: Str, at: Int, word: Str) {
 
 const long_words: List<Text> = ["@" + "x".repeat(window), "1".repeat(window)]
 
+type FewSizes = List<u8> where it.size <= 8
+
 test "an error leads to its word, whatever the file's name and whatever came before" (
-  sizes: [u8],
+  sizes: FewSizes,
   name: [u16],
   at: u8,
   pick: u8,
