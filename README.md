@@ -149,7 +149,8 @@ checkers, saves each document as its own file, and prints the log:
 - **Older programs** that begin no document have the same answers, but for the wording of
   `input_has_begun`. One that lists every `Refusal` in a `match` needs the new one, and a pattern that
   lists every field of a `View`, a `Laggard` or a `Record` needs `..`. A value that's printed whole
-  shows its new fields.
+  shows its new fields. One that has documents, and means to pass several in one `advance`, has to
+  call `advance_across_documents`.
 
 ## The calls
 Offsets count bytes from the start of the whole input, and a range leaves out its end. A call that's
@@ -216,10 +217,15 @@ bench/unusual.stet has loads that miss the fast paths. The slowest habit is to r
 line while all the checkers keep up, which makes a mark cost about four times as much.
 
 test/many_documents.stet streams 100,000 documents of 4 KiB in 0.04 s. A million that all wait at
-once take 0.5 s. A view, a mark or an `advance` finds its document by a binary search among those that
-are waiting, and `advance_across_documents` needs no search.
-A program that begins none pays one test in each mark, view, advance and release. That's lost in the
-noise of the first two benchmarks, and is up to 3% in bench/unusual.stet's load with one checker.
+once take 0.6 s. A view, a mark or an `advance` finds its document by a binary search among those
+that are waiting, and `advance_across_documents` needs no search. A program that begins none pays one
+test in each mark, view, advance and release. That's lost in the noise of the first two benchmarks,
+and is up to 3% in bench/unusual.stet's load with one checker.
+
+Either demo takes 0.4 s on an 85 MB ledger with 6 million labels, and 0.6 s on 152 MB of mail, with
+one client or 5,000. They find all of the names in one pass, so the time goes by the text and the
+number of matches. Their table takes up to 1 KB for each byte of the names, and far less for names
+that have few different letters.
 
 ## What's proved
 These hold after any calls that return or fail, with any number of checkers at any pace. For the
@@ -302,7 +308,8 @@ proved. This applies to each rule below about what comes out.
 - That the id has no effect on the output or the map. The comparison with a plain version draws it.
 - That hidden bytes are zeroed, where kept text is cut into slices, which `Refusal` a call gets, and
   that `replacements` has no entry besides those that lookups find.
-- The demos, and their checkers. NOTES.md says what those hide.
+- The demos, and their checkers. NOTES.md says what those hide. That includes one line in the log for
+  each document, whatever its name and text, and their speed (test/demo_speed.sh).
 
 tests/model.tests and tests/stream.tests compare the package with plain versions on generated runs,
 which have refused calls and up to 256 checkers. A script streams 5 GiB and checks every byte of the
