@@ -1,101 +1,92 @@
 // Among documents, an advance clears bytes of just one, so that none gets out unread.
 
 import redaction { Buffer, Checker, Label }
+import ./rig { Rig, Seen }
 
-type Export { buffer: Buffer, checker: Checker, label: Label }
-
-fn Export.of(texts: [Str], capacity: Int = 32) -> Export {
-  var buffer = Buffer.new(capacity, window: 4, id: 1)
-  (checker, label) = (buffer.add_checker("names"), buffer.add_label("[NAME]", priority: 1))
-  var it = Export { buffer, checker, label }
-  for text in texts { it.add(text) }
+// Returns a rig that has one checker, and a document for each text.
+fn rig_with(texts: [Str], capacity: Int = 32) -> Rig {
+  var it = Rig.new(capacity, checker_count: 1)
+  for text in texts { it.add("a", text) }
   it
 }
 
-fn Export.add(edit self, text: Str) {
-  @buffer.begin_document("a")
-  expect @buffer.write(text) == :all
-}
+fn Rig.advance(edit self, offset: Int) { @buffer.advance(@names(), offset) }
 
-fn Export.mark(edit self, start: Int, end: Int) { @buffer.mark(@checker, start, end, @label) }
-
-fn Export.advance(edit self, offset: Int) { @buffer.advance(@checker, offset) }
-
-// Returns what comes out, with each opening as `<number>` and each record as `</number>`.
-fn Export.release(edit self) -> Text {
-  var output = ""
-  @buffer.release_documents(event => match event {
-    :opening(document) => output.add("<{document.number}>")
-    :piece(piece) => output.add(piece.bytes.utf8_lossy())
-    :record(record) => output.add("</{record.number}>")
+// Writes each opening as `<number>`, and each record as `</number>`.
+fn outline(seen: [Seen]) -> Text {
+  texts = seen.map(event => match event {
+    :opening(number, _) => "<{number}>"
+    :piece(text) => text
+    :record(record) => "</{record.number}>"
   })
 
-  output
+  texts.join("")
 }
 
 test "an advance can't clear bytes of two documents, but the other reasons come first" {
-  var it = Export.of(["Thanks", "Ann wrote"])
+  var it = rig_with(["Thanks", "Ann wrote"])
   it.buffer.end_input()
   expect it.advance(15) fails :in_two_documents
   expect it.advance(7) fails :in_two_documents
   expect it.advance(16) fails :not_written
-  expect it.buffer.cursor(it.checker) == 0 and it.release() == "<0>"
+  expect it.buffer.cursor(it.names()) == 0 and outline(it.release()) == "<0>"
 
   it.advance(6)
-  it.mark(6, 9)
+  it.mark_name(6, 9)
   it.advance(15)
   expect it.advance(0) fails :already_cleared
-  expect it.release() == "Thanks</0><1>[NAME] wrote</1>"
+  expect outline(it.release()) == "Thanks</0><1>[NAME] wrote</1>"
 }
 
 test "a mark and an advance are refused in the same words" {
-  var it = Export.of(["Thanks", "Ann wrote"]), reasons = List<Text>()
-  it.mark(5, 7) catch refusal { reasons.push("{refusal}") }
+  var it = rig_with(["Thanks", "Ann wrote"]), reasons = List<Text>()
+  it.mark_name(5, 7) catch refusal { reasons.push("{refusal}") }
   it.advance(7) catch refusal { reasons.push("{refusal}") }
   reason = "a mark or an advance can't have bytes in two documents"
   expect reasons == [reason, reason]
 }
 
 test "a caller can ask to pass many documents" {
-  var it = Export.of(["Thanks", "Ann wrote"])
+  var it = rig_with(["Thanks", "Ann wrote"])
   it.buffer.end_input()
-  it.mark(6, 9)
-  it.buffer.advance_across_documents(it.checker, 15)
-  expect it.release() == "<0>Thanks</0><1>[NAME] wrote</1>"
+  it.mark_name(6, 9)
+  it.buffer.advance_across_documents(it.names(), 15)
+  expect outline(it.release()) == "<0>Thanks</0><1>[NAME] wrote</1>"
 }
 
 test "with no documents, an advance may pass all of the input" {
-  var it = Export.of([])
+  var it = rig_with([])
   expect it.buffer.write("ThanksAnn wrote") == :all
   it.buffer.end_input()
   it.advance(15)
-  expect it.release() == "ThanksAnn wrote"
+  expect outline(it.release()) == "ThanksAnn wrote"
 }
 
 test "an advance passes empty documents" {
-  var it = Export.of(["", "ab", "", "", "cd", ""])
+  var it = rig_with(["", "ab", "", "", "cd", ""])
   it.buffer.end_input()
   it.advance(1)
   expect it.advance(3) fails :in_two_documents
   for offset in [2, 2, 4] { it.advance(offset) }
-  expect it.release() == "<0></0><1>ab</1><2></2><3></3><4>cd</4><5></5>" and it.buffer.is_done()
+  expect outline(it.release()) == "<0></0><1>ab</1><2></2><3></3><4>cd</4><5></5>"
+    and it.buffer.is_done()
 }
 
 test "a checker that reads ahead can't clear a document whose end it missed" {
-  var it = Export.of(["Offer 40k (private)"], capacity: 64)
-  before = it.buffer.view_from(it.checker, 19)
+  var it = rig_with(["Offer 40k (private)"], capacity: 64)
+  before = it.buffer.view_from(it.names(), 19)
   expect before.bytes == "" and before.document == 0 and not before.is_last
 
-  it.add("Thanks\n")
-  after = it.buffer.view_from(it.checker, 19)
+  it.add("a", "Thanks\n")
+  after = it.buffer.view_from(it.names(), 19)
   expect after.bytes == "Thanks\n" and after.document == 1
   expect it.advance(26) fails :in_two_documents
-  expect it.release() == "<0>"
+  expect outline(it.release()) == "<0>"
 
-  it.mark(0, 19)
+  it.mark_name(0, 19)
   for offset in [19, 26] { it.advance(offset) }
   it.buffer.end_input()
-  expect it.release() == "[NAME]</0><1>Thanks\n</1>"
+  expect outline(it.release()) == "[NAME]</0><1>Thanks\n</1>"
 }
 
 // This is README.md's example, so keep the two alike.
@@ -135,12 +126,12 @@ table Word  | spelling: Str {
 }
 
 test "the example's checker hides each private line, whatever its pace" (steps: [Step]) {
-  var it = Export.of([""], capacity: 9 * steps.size + 4), texts: List<Text> = [""]
-  var lines = LineChecker { checker: it.checker, label: it.label }
+  var it = rig_with([""], capacity: 9 * steps.size + 4), texts: List<Text> = [""]
+  var lines = LineChecker { checker: it.names(), label: it.name }
   for step in steps {
     match step {
       :begin => {
-        it.add("")
+        it.add("a", "")
         texts.push("")
       }
       :write(word) => {
@@ -161,5 +152,5 @@ test "the example's checker hides each private line, whatever its pace" (steps: 
     expected.add("<{number}>{redacted.join("\n")}</{number}>")
   }
 
-  expect it.release() == expected
+  expect outline(it.release()) == expected
 }
