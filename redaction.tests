@@ -21,7 +21,7 @@ test "bytes wait for the slowest checker" {
   expect buffer.drain() == " sir" and buffer.is_done()
 }
 
-test "a full ring stops the input and names the checker that holds it up" {
+test "a full ring stops the input and names the checker that holds it up, or else the output" {
   var buffer = Buffer.new(4, window: 1, id: 1)
   names = buffer.add_checker("names")
   accounts = buffer.add_checker("accounts")
@@ -37,14 +37,8 @@ test "a full ring stops the input and names the checker that holds it up" {
   expect "{try buffer.holdup()}" == "waiting for the output to be released"
   expect buffer.drain() == "abc" and buffer.write("efg") == :all
   expect "{try buffer.holdup()}" == "waiting for names at byte 3"
-}
 
-test "a ring that's full of cleared bytes names the output" {
-  var buffer = Buffer.new(4, window: 1, id: 1)
-  names = buffer.add_checker("names")
-  expect buffer.write("Ann ") == :all
-  expect "{try buffer.holdup()}" == "waiting for names at byte 0"
-  buffer.advance(names, 4)
+  for checker in [names, accounts] { buffer.advance(checker, 7) }
   expect "{try buffer.holdup()}" == "waiting for the output to be released"
 }
 

@@ -16,10 +16,10 @@ type Call = cursor | view | view_from | advance | advance_across_documents | mar
 
 // Returns a buffer that has some input, and its last checker and label.
 fn set_up(setup: Setup) -> (Buffer, Checker, Label) {
-  var buffer = Buffer.new(8, window: 1, id: setup.id)
+  var buffer = Buffer.new(16, window: 4, id: setup.id)
   checkers = List.filled_by(setup.count, _ => buffer.add_checker(setup.name))
   labels = List.filled_by(setup.count, _ => buffer.add_label(setup.text, setup.priority))
-  _ = buffer.write("Ann")
+  _ = buffer.write("Ann Lee")
   (buffer, checkers[setup.count - 1], labels[setup.count - 1])
 }
 
@@ -31,8 +31,8 @@ fn does_panic(call: Call, checker: Checker, label: Label, setup: Setup = Setup {
       :cursor => { _ = buffer.cursor(checker) }
       :view => { _ = buffer.view(checker) }
       :view_from => { _ = buffer.view_from(checker, 1) }
-      :advance => buffer.advance(checker, 3)
-      :advance_across_documents => buffer.advance_across_documents(checker, 3)
+      :advance => buffer.advance(checker, 7)
+      :advance_across_documents => buffer.advance_across_documents(checker, 7)
       :mark => buffer.mark(checker, 0, 3, label)
       :empty_mark => buffer.mark(checker, 0, 0, label) catch :empty_range {}
     }
@@ -77,24 +77,16 @@ test "any two ids tell apart buffers that are set up alike" (id: u32, other_id: 
   expect does_panic(:mark, checker, other_label, setup) == (id != other_id)
 }
 
-// Sets up each export's buffer by the same code, as a firm would.
-fn open_export(id: u32) -> (Buffer, Checker, Label) {
-  var buffer = Buffer.new(16, window: 4, id)
-  (names, name) = (buffer.add_checker("names"), buffer.add_label("[NAME]", priority: 1))
-  _ = buffer.write("Ann Lee")
-  (buffer, names, name)
-}
-
 // This records what has come out, even if the task that released it then panics.
 port Output {
   emit()
 }
 
-test "one export's checker can't release another's text" {
+test "one buffer's checker can't release another's text" {
   sim.allow_panics(1)
-  (_, first_names, _) = open_export(id: 1)
+  (_, first_names, _) = set_up(Setup { id: 1 })
   expect tasks.isolated(() => {
-    var second = open_export(id: 2).0
+    var second = set_up(Setup { id: 2 }).0
     second.advance(first_names, 7)
     second.release(_ => Output.emit())
   }) fails tasks.StopReport { .. }
@@ -104,9 +96,9 @@ test "one export's checker can't release another's text" {
 
 test "the lowest id and the highest are told apart" {
   sim.allow_panics(1)
-  (_, _, first_name) = open_export(id: 0)
+  (_, _, first_name) = set_up(Setup { id: 0 })
   expect tasks.isolated(() => {
-    var (second, names, _) = open_export(id: 4_294_967_295)
+    var (second, names, _) = set_up(Setup { id: 4_294_967_295 })
     second.mark(names, 0, 3, first_name)
   }) fails tasks.StopReport { .. }
 }
