@@ -77,6 +77,19 @@ test "checkers come first, then the input, and then its end" {
   expect buffer.written() == 1
 }
 
+test "each refusal says what was wrong" {
+  (refusal, words) = each(
+    (Refusal.bad_window, "the window has to be at least 1, and at most the capacity"),
+    (Refusal.no_checkers, "a checker has to be added before any input"),
+    (Refusal.input_has_ended, "the input has ended"),
+    (Refusal.already_cleared, "the checker has already cleared that offset"),
+    (Refusal.not_written, "the input hasn't reached that offset"),
+    (Refusal.empty_range, "a mark has to end after it starts"),
+    (Refusal.bad_count, "the reader's count doesn't fit the space that it was given"),
+  )
+  expect "{refusal}" == words
+}
+
 test "the window has to fit in the ring" {
   expect Buffer.new(each(0, -1), window: 1, id: 1) fails :bad_window
   expect Buffer.new(8, window: each(0, 9), id: 1) fails :bad_window
@@ -198,6 +211,22 @@ test "a piece that couldn't be emitted comes first the next time" {
   expect buffer.release(piece => if piece.label is not none { fail DiskFull {} }) fails DiskFull {}
   expect buffer.released() == 2 and not buffer.is_done()
   expect buffer.drain() == "X" and buffer.is_done()
+}
+
+test "a piece that failed isn't taken, and can come back longer" {
+  var buffer = Buffer.new(32, window: 4, id: 1), offered = List<Text>()
+  checker = buffer.add_checker("names")
+  _ = buffer.write("abcdefgh")
+  buffer.advance(checker, 3)
+  expect buffer.release(piece => {
+    offered.push(piece.bytes.utf8_lossy())
+    fail DiskFull {}
+  }) fails DiskFull {}
+
+  expect offered == ["abc"] and buffer.released() == 0
+  buffer.advance(checker, 8)
+  buffer.release(piece => offered.push(piece.bytes.utf8_lossy()))
+  expect offered == ["abc", "abcdefgh"]
 }
 
 test "an output that fails in the middle of a batch loses and repeats nothing" {

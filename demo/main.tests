@@ -1,11 +1,16 @@
 import system { FakeEnv, FakeLog, FakeStdin, FakeStdout }
 
-// Returns the exit code and the output.
-fn run(clients: List<Text>, take stdin: FakeStdin) -> (Int, Text) {
-  var stdout = FakeStdout.new()
+// Returns the exit code, the output and the lines of standard error.
+fn run_with_log(clients: List<Text>, take stdin: FakeStdin) -> (Int, Text, List<Text>) {
+  var stdout = FakeStdout.new(), log = FakeLog.new()
   env = FakeEnv { arguments: clients }
-  code = with Env = env, Stdin = take stdin, Stdout = edit stdout, Log = FakeLog.new() { main() }
-  (Int(code), stdout.out.utf8_lossy())
+  code = with Env = env, Stdin = take stdin, Stdout = edit stdout, Log = edit log { main() }
+  (Int(code), stdout.out.utf8_lossy(), log.lines)
+}
+
+fn run(clients: List<Text>, take stdin: FakeStdin) -> (Int, Text) {
+  (code, output, _) = run_with_log(clients, stdin)
+  (code, output)
 }
 
 const letter = "Ann Lee (Ann Lee@x.org) paid 12345678 on 2027-01-07 to Bo"
@@ -23,15 +28,9 @@ test "it stops before a word that's too long to check" {
 }
 
 test "its error counts from the start of the input" {
-  var log = FakeLog.new()
-  with Env = FakeEnv {},
-      Stdin = FakeStdin.new("Hi {"x".repeat(5000)}@y"),
-      Stdout = FakeStdout.new(),
-      Log = edit log {
-    expect main() == 1
-  }
-
-  expect log.lines == ["error: the word at byte 3 is too long to check"]
+  stdin = FakeStdin.new("Hi {"x".repeat(5000)}@y")
+  (code, _, log) = run_with_log([], stdin)
+  expect code == 1 and log == ["error: the word at byte 3 is too long to check"]
 }
 
 test "it stops at an address or a number that's too long, wherever the input is cut" {
@@ -91,6 +90,24 @@ test "it hides what trying each name at each byte would" (
   var stdin = FakeStdin.new(text[..Int(cut) % text.size])
   stdin.after(1s, text[Int(cut) % text.size..])
   expect run(clients, stdin) == (0, expected)
+}
+
+test "it misses a name that's written another way, and a number that's short or broken up" {
+  missed = "ANN LEE, Ann\nLee, Ann=20Lee, 1234-5678, 1234567, "
+  expect run_with_log(["Ann Lee"], FakeStdin.new("{missed}Ann Lee"))
+    == (0, "{missed}[CLIENT]", ["bytes read: 56, ranges hidden: 1"])
+}
+
+test "an address outranks an account, which outranks a client" {
+  stdin = FakeStdin.new("Acct 12345678, 87654321@x.org, Bo")
+  expect run(["Acct 1", "Bo"], stdin) == (0, "[ACCOUNT], [EMAIL], [CLIENT]")
+}
+
+test "a client's name may have 4,096 bytes, and no more" {
+  name = "n".repeat(4096)
+  expect run([name], FakeStdin.new("To {name}.")) == (0, "To [CLIENT].")
+  expect run_with_log(["{name}n"], FakeStdin.new("To {name}."))
+    == (2, "", ["a client's name has to be from 1 to 4096 bytes long"])
 }
 
 test "it refuses an empty name" { expect run([""], FakeStdin.new(letter)) == (2, "") }

@@ -34,6 +34,21 @@ test "each document gets a file of its own, and a line of the log" {
   }
 }
 
+test "an address outranks an account, which outranks a client" {
+  put("in/a.txt", "Acct 12345678, 87654321@x.org, Bo")
+  redacted = "[ACCOUNT], [EMAIL], [CLIENT]"
+  grounds = "clients [CLIENT], emails [EMAIL], accounts [ACCOUNT]"
+  expect run(["in", "out", "Acct 1", "Bo"])
+    == (0, "0.txt \"a.txt\" \"{redacted}\": 3 hidden by {grounds}\n")
+  expect Fs.files["out/0.txt"] == redacted
+}
+
+test "a file's name is logged as it is" {
+  put("in/Ann Lee ann@x.org.eml", "Ann Lee wrote")
+  entry = `0.txt "Ann Lee ann@x.org.eml" "[CLIENT] wrote": 1 hidden by clients [CLIENT]`
+  expect run(["in", "out", "Ann Lee"]) == (0, "{entry}\n")
+}
+
 test "the log quotes each first line" {
   put("in/a.txt", "Say \"yes\"\nann@x.org wrote to Bo")
   put("in/b.txt", "")
@@ -142,6 +157,22 @@ test "it never writes over a file" {
 
 test "it needs two folders, and refuses an empty name" {
   expect run(["in"]) == (2, "") and run(["in", "out", ""]) == (2, "")
+}
+
+test "a client's name may have 4,096 bytes, and no more" {
+  name = "n".repeat(4096)
+  put("in/a", "To {name}.")
+  expect run(["in", "out", "{name}n"]) == (2, "") and not Fs.is_folder("out")
+  expect Log.lines == ["a client's name has to be from 1 to 4096 bytes long"]
+  expect run(["in", "out", name]).0 == 0 and Fs.is_folder("out")
+  expect Fs.files["out/0.txt"] == "To [CLIENT]."
+}
+
+test "it stops at a subfolder" {
+  io.make_folders("in/a")
+  put("in/b.txt", "Hi")
+  expect run(["in", "out"]) == (1, "") and io.list_names("out").is_empty()
+  expect Log.lines == [`error: "in/a": it's a folder`]
 }
 
 type Row = plain | address | account | blank

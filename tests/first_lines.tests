@@ -59,6 +59,25 @@ test "a first line is the same however often the output fails" {
   expect marked.release_with_failures() == marked.two_letters_redacted().flat_map(it => [it, it])
 }
 
+test "a piece that failed in a first line can come back longer, and is in the line once" {
+  var it = Rig.new(checker_count: 1), offered = List<Seen>()
+  it.add("a", "Hi\nAnn,bye")
+  it.clear_up_to(1)
+  expect it.buffer.release_documents(event => {
+    offered.push(see(event))
+    if event is :piece(_) { fail DiskFull {} }
+  }) fails DiskFull {}
+
+  expect offered == [:opening(0, "a"), :piece("H")]
+  it.mark_name(3, 6)
+  expect it.finish() == [
+    :piece("Hi\n"),
+    :piece("[NAME]"),
+    :piece(",bye"),
+    record_of(0, "a", "Hi", (0, 10), (0, 13), 1, [it.by_names()]),
+  ]
+}
+
 test "a first line ends at either line break or with its document, and keeps its spaces" {
   var it = Rig.new()
   for text in ["Hi\r\nall", "", "\nlate", " a\tb ", "x"] { it.add("a", text) }
