@@ -1,4 +1,4 @@
-// The documents of an export whose records aren't out yet.
+// The documents whose records aren't out yet.
 
 import ./labels { LabelIndex }
 import ./packing { Mark }

@@ -24,11 +24,11 @@ pub fn FirstLine.starting_at(start: Size) -> FirstLine { FirstLine { start, end:
 // Looks for the line's end before `limit`. This has to come before those bytes are released, since
 // a line break that's hidden ends the line too.
 pub fn FirstLine.search(edit self, ring: Ring, limit: Size) {
-  proved require @end <= limit <= ring.end and @has_no_break(ring.document)
-  proved require ring.start <= @end or @is_found(ring.document)
-  claim @has_no_break(ring.document)
+  proved require @end <= limit <= ring.end and @has_no_break(ring.input)
+  proved require ring.start <= @end or @is_found(ring.input)
+  claim @has_no_break(ring.input)
     and old @end <= @end <= limit
-    and (@end == limit or @is_found(ring.document))
+    and (@end == limit or @is_found(ring.input))
   claim if old @end < ring.start { @end == old @end }
 
   if @end < ring.start { return }

@@ -1,4 +1,4 @@
-// The map between offsets in the document (old) and in the output (new).
+// The map between offsets in the input (old) and in the output (new).
 
 import ./labels { Label }
 import ./outlet { Outlet, Sent }
@@ -12,7 +12,7 @@ pub data Replacement { old_span: Span, new_span: Span, label: Label }
 // What a byte corresponds to on the other side.
 pub type Position = kept(Size) | replaced(Replacement)
 
-// Maps one stretch of the document to its output. Only the replacements are stored, in order, since
+// Maps one stretch of the input to its output. Only the replacements are stored, in order, since
 // the bytes between two of them all move by the same distance.
 pub type OffsetMap {
   pub readonly old_span: Span,
@@ -36,7 +36,7 @@ pub type OffsetMap {
       == shift_before(@replacements.get(i), @new_span.end - @old_span.end)
   }
 
-// Finds where a byte of the document went, or returns none if it's outside this map.
+// Finds where a byte of the input went, or returns none if it's outside this map.
 pub fn OffsetMap.to_new(self, offset: Int) -> Position? {
   claim (result is not none) == covers(@old_span, offset)
   claim every each in @replacements { covers(each.old_span, offset) == (result == :replaced(each)) }

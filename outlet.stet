@@ -5,12 +5,11 @@ import ./labels { Label }
 // A part of the output: either a slice of the ring, or the text of a label.
 pub data Piece { bytes: [u8], label: Label? }
 
-// A piece that was emitted, the range of the document that it stands for, and its place in the
-// output.
+// A piece that was emitted, the range of the input that it stands for, and its place in the output.
 pub spec data Sent { bytes: List<u8>, label: Label?, start: Int, end: Int, new_start: Int }
 
 pub type Outlet { pub readonly sent: ProofOnly<List<Sent>> }
-  // The pieces stand for each byte of the document once, in order.
+  // The pieces stand for each byte of the input once, in order.
   claim every at, piece in @sent {
     piece.start == old_end_of(@sent[..at]) < piece.end
       and piece.new_start == new_end_of(@sent[..at])
@@ -19,7 +18,7 @@ pub type Outlet { pub readonly sent: ProofOnly<List<Sent>> }
 
 pub fn Outlet.new() -> Outlet { Outlet { sent: proof_only([]) } }
 
-// Emits a piece that stands for the document's next bytes, up to `end`.
+// Emits a piece that stands for the input's next bytes, up to `end`.
 pub inline fn Outlet.send<E>(edit self, piece: Piece, end: ProofOnly<Size>, emit: fn(Piece) fails E)
     fails E {
   proved require @old_end() < end
@@ -31,7 +30,7 @@ pub inline fn Outlet.send<E>(edit self, piece: Piece, end: ProofOnly<Size>, emit
 
 // The claims above are written in terms of these definitions, which are never compiled.
 
-// How much of the document the pieces stand for.
+// How much of the input the pieces stand for.
 pub spec fn Outlet.old_end(self) -> Int { old_end_of(@sent) }
 
 // How long the output is.

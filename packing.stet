@@ -1,5 +1,5 @@
 // Nearly every mark is short and has one of the first labels, and so fits in 32 bits, given the
-// block of the document that it starts in.
+// block of the input that it starts in.
 
 import ./labels { LabelIndex }
 

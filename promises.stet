@@ -19,7 +19,7 @@ internal proof fn Buffer.never_releases_a_marked_byte(self, offset: Size) {
 internal proof fn Buffer.never_loses_an_unmarked_byte(self, offset: Size) {
   require offset < @released(), every mark in @marks.pushed { not mark.start <= offset < mark.end }
   claim any piece in @outlet.sent {
-    piece.label is none and piece.bytes.get(offset - piece.start) == @ring.document[offset]
+    piece.label is none and piece.bytes.get(offset - piece.start) == @ring.input[offset]
   }
 
   prove not merging.is_crossed(offset, @marks.pushed)
@@ -53,7 +53,7 @@ internal proof fn Buffer.never_holds_a_piece_back(self) {
 internal proof fn Buffer.is_never_done_early(self) {
   claim @is_done()
     == (@has_input_ended
-      and @outlet.old_end() == @ring.document.size
+      and @outlet.old_end() == @ring.input.size
       and @documents.closed() == @documents.starts.size)
 }
 
@@ -85,14 +85,14 @@ internal proof fn Buffer.never_leaks_in_a_first_line(self, share: Share) {
   claim if piece.label is some(label) {
     share.bytes.is_prefix_of(@labels.text(label.index))
   } else {
-    share.bytes == @ring.document[piece.start..end]
+    share.bytes == @ring.input[piece.start..end]
       and @documents.is_in_one(piece.start, end)
       and (every cursor in @cursors { end <= cursor.offset })
       and every mark in @marks.pushed { mark.end <= piece.start or end <= mark.start }
   }
 }
 
-// `from` is an offset in the document, and `to` is one in the output.
+// `from` is an offset in the input, and `to` is one in the output.
 internal proof fn Buffer.never_maps_wrongly(self, piece: Sent, from: Size, to: Size) {
   require @outlet.sent.has(piece), @map.old_span.start <= from, piece.start <= from < piece.end
   claim if piece.label is none {

@@ -25,16 +25,16 @@ pub fn fill_from_any_source(edit buffer: Buffer) -> Filled {
   })
 }
 
-// The document gains just what a reader says that it put there, whatever it did with the rest.
+// The input gains just what a reader says that it put there, whatever it did with the rest.
 pub fn fill_with(edit buffer: Buffer, bytes: [u8]) -> Filled {
   claim succeeds == (old buffer).takes_input()
 
   // Callers take a count of 0 for the end of their input, so the reader has to be given some space.
   claim if succeeds and result is :added(0) { bytes.is_empty() }
   claim if succeeds and result is :added(count) {
-    count <= bytes.size and buffer.document() == (old buffer).document() + bytes[..count]
+    count <= bytes.size and buffer.input() == (old buffer).input() + bytes[..count]
   } else {
-    buffer.document() == (old buffer).document()
+    buffer.input() == (old buffer).input()
   }
 
   buffer.fill((edit space) => {

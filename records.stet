@@ -90,11 +90,11 @@ fn Buffer.oldest_record(self) -> Record {
   claim result.number == @documents.closed() and result.name == @documents.names[result.number]
   claim result.old_span == Span { start: @documents.starts[result.number], end: @released() }
 
-  // Its first line is made of the shares, and those are for the first line of its own input.
+  // Its first line is made of the shares, and those are for the first line of its own document.
   claim is_line_of(result.first_line, joined(@first_line.shares))
   claim is_line_of(
-    @ring.document[@first_line.start..@first_line.end],
-    @ring.document[result.old_span.start..result.old_span.end],
+    @ring.input[@first_line.start..@first_line.end],
+    @ring.input[result.old_span.start..result.old_span.end],
   )
 
   // It has every ground of its document and no other, once each and in order.

@@ -1,7 +1,9 @@
-// Holds an export's bytes until several checkers have cleared them, and then releases them with the
-// marked ranges replaced by labels. The export is one document, unless the caller begins several.
+// Holds bytes until several checkers have cleared them, and then releases them with the marked
+// ranges replaced by labels.
 //
-// Every offset counts bytes from the start of the whole export, and a range leaves out its end.
+// The input is all that's written to a buffer. The caller may divide it into documents, and if it
+// doesn't, there are none. Every offset counts bytes from the start of the input, and a range
+// leaves out its end.
 
 pub module
 
@@ -42,7 +44,7 @@ pub unique type Buffer {
   openings: ProofOnly<List<Opened>> = proof_only([]),
 }
   // Each piece that has come out is right, even in view of all that has been marked since.
-  claim are_right(@outlet.sent, @ring.document, @marks.pushed, @labels)
+  claim are_right(@outlet.sent, @ring.input, @marks.pushed, @labels)
   // Each byte that has left the ring is in a piece, or in a range whose label has yet to come.
   claim @marks.has_reached(@outlet.old_end(), @ring.start)
   claim every mark in @marks.pushed { mark.end <= @ring.end }
@@ -78,11 +80,7 @@ pub unique type Buffer {
       else if @has_documents() { @ring.end } else { 0 })
   claim every cursor in @cursors { @first_line.end <= cursor.offset }
   claim @is_open_up_to(@first_line.end) and @first_line.is_from(@outlet)
-  claim if @has_documents() {
-    @first_line.has_no_break(@ring.document)
-  } else {
-    @first_line.end == 0
-  }
+  claim if @has_documents() { @first_line.has_no_break(@ring.input) } else { @first_line.end == 0 }
   // Only `begin_document` adds a document, and only `release_documents` opens or closes one.
   claim every pub method except [begin_document] {
     @documents.starts == old @documents.starts and @documents.names == old @documents.names
@@ -101,9 +99,9 @@ pub unique type Buffer {
   claim every pub method {
     @ring.continues((old self).ring) and @ring.end >= old @ring.end
   }
-  claim every pub method { (old @ring.document).is_prefix_of(@ring.document) }
+  claim every pub method { (old @ring.input).is_prefix_of(@ring.input) }
   claim every pub method except [release, release_documents] { @ring.start == old @ring.start }
-  // The document only grows by the caller's input, and only ends when the caller says so.
+  // The input only grows by what the caller writes, and only ends when the caller says so.
   claim every pub method except [write, fill] { @ring.end == old @ring.end }
   claim every pub method except [end_input] { @has_input_ended == old @has_input_ended }
   // No part of the map is dropped, since only `take_map` begins a new one.
@@ -134,11 +132,11 @@ pub Checker is Equal
 // The checker has cleared every byte before `offset`.
 type Cursor { name: Text, stamp: u32, offset: Size }
 
-// Bytes that a checker can read, beginning at the offset `start`. They're all in one document.
+// Bytes that a checker can read, beginning at the offset `start`. They're never in two documents.
 pub data View {
   bytes: [u8],
   start: Size,
-  // Whether the document is known to end where these bytes do.
+  // Whether their document, or else the input, is known to end where these bytes do.
   is_last: Bool,
   // The number of the last document that began at or before `start`, if any has begun.
   document: Size? = none,
@@ -231,10 +229,10 @@ Refusal is Shown {
 // Makes a buffer that holds up to `capacity` bytes. A view shows at least `window` bytes if that
 // many are waiting, so make it more than any checker needs to see at once.
 //
-// Give a new `id` to every buffer that's made, such as a count of them, even when the same document
-// is tried again. A buffer panics at another's checker or label, but if the two have the same id,
-// it can't tell one from a match of its own that was added in the same place. Any id will do, and
-// it has no effect on the output or the map.
+// Give a new `id` to every buffer that's made, such as a count of them, even when the same input is
+// tried again. A buffer panics at another's checker or label, but if the two have the same id, it
+// can't tell one from a match of its own that was added in the same place. Any id will do, and it
+// has no effect on the output or the map.
 pub fn Buffer.new(capacity: Int, window: Int, id: u32) -> Buffer fails Refusal {
   claim succeeds == (1 <= window <= capacity)
   claim if succeeds {
@@ -301,7 +299,7 @@ pub fn Buffer.write(edit self, bytes: [u8]) -> Written fails Refusal {
   claim succeeds == (old self).takes_input()
   claim @written() == (old self).written() + if succeeds { fitting } else { 0 }
   claim if succeeds { @ring.shows((old self).written(), bytes[..fitting]) }
-  claim @ring.document == old @ring.document + bytes[..if succeeds { fitting } else { 0 }]
+  claim @ring.input == old @ring.input + bytes[..if succeeds { fitting } else { 0 }]
   claim if succeeds {
     match result {
       :all => fitting == bytes.size
@@ -327,7 +325,7 @@ pub fn Buffer.fill<E>(edit self, read: fn(edit [u8]) -> Int fails E) -> Filled f
   count = read(edit @ring.space())
   if not 0 <= count <= @ring.space().size { fail Refusal.bad_count }
   @ring.commit(count)
-  proof rules.after_input(@outlet.sent, old @ring.document, @marks.pushed, @labels, @ring.document)
+  proof rules.after_input(@outlet.sent, old @ring.input, @marks.pushed, @labels, @ring.input)
   :added(count)
 }
 
@@ -393,7 +391,7 @@ pub fn Buffer.mark(edit self, checker: Checker, start: Int, end: Int, label: Lab
     if not @documents.add_ground(checker.index, mark) { fail :in_two_documents }
   }
 
-  proof rules.after_mark(@outlet.sent, @ring.document, @marks.pushed, @labels, mark)
+  proof rules.after_mark(@outlet.sent, @ring.input, @marks.pushed, @labels, mark)
   @marks.push(mark)
 }
 
@@ -484,10 +482,10 @@ pub fn Buffer.take_map(edit self) -> OffsetMap {
   replace(edit @map, next)
 }
 
-// How much of the export has come in.
+// How much of the input has come in.
 pub fn Buffer.written(self) -> Size { @ring.end }
 
-// How much of the export this checker has cleared.
+// How much of the input this checker has cleared.
 pub fn Buffer.cursor(self, checker: Checker) -> Size {
   claim @has_checker(checker)
 
@@ -495,7 +493,7 @@ pub fn Buffer.cursor(self, checker: Checker) -> Size {
   @cursors[checker.index].offset
 }
 
-// How much of the export every checker has cleared.
+// How much of the input every checker has cleared.
 pub fn Buffer.cleared(self) -> Size {
   claim every cursor in @cursors { result <= cursor.offset }
   claim if @cursors.is_empty() {
@@ -514,7 +512,7 @@ pub fn Buffer.cleared(self) -> Size {
   cleared
 }
 
-// How much of the export has left the ring.
+// How much of the input has left the ring.
 pub fn Buffer.released(self) -> Size { @ring.start }
 
 // Whether the input has ended and all of it has been released, with every document's record.
@@ -534,7 +532,7 @@ fn Buffer.check_undivided(self) fails HasDocuments {
 }
 
 fn Buffer.check_input(self) fails Refusal {
-  // With nobody to wait for, a document would go straight through unchecked.
+  // With nobody to wait for, the input would go straight through unchecked.
   if @cursors.is_empty() { fail :no_checkers }
   if @has_input_ended { fail :input_has_ended }
 }
@@ -602,7 +600,7 @@ fn Buffer.oldest_holdup(self) -> Holdup {
 // The claims above are written in terms of these definitions, which are never compiled.
 
 // Every byte that has come in.
-internal spec fn Buffer.document(self) -> [u8] { @ring.document }
+internal spec fn Buffer.input(self) -> [u8] { @ring.input }
 
 internal spec fn Buffer.takes_input(self) -> Bool { @cursors.size > 0 and not @has_input_ended }
 
@@ -648,7 +646,7 @@ spec fn Buffer.ends_at(self, number: Int, offset: Int) -> Bool {
 // Nothing is freed before its document's opening is out, or while it may hold the first line's end.
 spec fn Buffer.may_free_up_to(self, offset: Int) -> Bool {
   @is_open_up_to(offset)
-    and (not @has_documents() or offset <= @first_line.end or @first_line.is_found(@ring.document))
+    and (not @has_documents() or offset <= @first_line.end or @first_line.is_found(@ring.input))
 }
 
 // Whether the opening is out of each document that starts before this offset.

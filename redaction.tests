@@ -42,7 +42,7 @@ test "a full ring stops the input and names the checker that holds it up, or els
   expect "{try buffer.holdup()}" == "waiting for the output to be released"
 }
 
-test "a checker sees a whole window across the seam, and is told where the document ends" {
+test "a checker sees a whole window across the seam, and is told where the input ends" {
   var buffer = Buffer.new(8, window: 4, id: 1)
   checker = buffer.add_checker("names")
   _ = buffer.write("signed A")
@@ -95,7 +95,7 @@ test "the window has to fit in the ring" {
   expect Buffer.new(8, window: each(0, 9), id: 1) fails :bad_window
 }
 
-test "an empty document is done as soon as it ends" {
+test "an empty input is done as soon as it ends" {
   var buffer = Buffer.new(1, window: 1, id: 1)
   checker = buffer.add_checker("names")
   expect not buffer.is_done()

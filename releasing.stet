@@ -101,7 +101,7 @@ fn Buffer.release_piece<E>(edit self, cleared: Size, emit: fn(Piece) fails E) fa
   }
 }
 
-// This is the only way out for the document's own bytes.
+// This is the only way out for the input's own bytes.
 inline fn emit_kept<E>(
   edit outlet: Outlet,
   map: OffsetMap,
@@ -118,8 +118,8 @@ inline fn emit_kept<E>(
   proved require start < end and ring.shows(start, bytes)
   proved require every cursor in cursors { end <= cursor.offset }
   proved require is_unmarked(start, end, marks.pushed)
-  proved require are_right(outlet.sent, ring.document, marks.pushed, labels) and map.follows(outlet)
-  claim are_right(outlet.sent, ring.document, marks.pushed, labels) and map.follows(outlet)
+  proved require are_right(outlet.sent, ring.input, marks.pushed, labels) and map.follows(outlet)
+  claim are_right(outlet.sent, ring.input, marks.pushed, labels) and map.follows(outlet)
   claim (old outlet.sent).is_prefix_of(outlet.sent)
   claim outlet.old_end() == if succeeds { end } else { start }
 
@@ -140,8 +140,8 @@ inline fn emit_label<E>(
   proved require outlet.old_end() == range.start < range.end <= ring.end
   proved require every cursor in cursors { range.end <= cursor.offset }
   proved require is_merged(range, marks.pushed, labels)
-  proved require are_right(outlet.sent, ring.document, marks.pushed, labels) and map.follows(outlet)
-  claim are_right(outlet.sent, ring.document, marks.pushed, labels) and map.follows(outlet)
+  proved require are_right(outlet.sent, ring.input, marks.pushed, labels) and map.follows(outlet)
+  claim are_right(outlet.sent, ring.input, marks.pushed, labels) and map.follows(outlet)
   claim (old outlet.sent).is_prefix_of(outlet.sent)
   claim outlet.old_end() == if succeeds { range.end } else { range.start }
   claim if succeeds { map.old_span.end == range.end } else { identical(map, old map) }
@@ -160,7 +160,7 @@ spec fn Buffer.only_frees(self, before: Buffer) -> Bool {
   identical(@cursors, before.cursors)
     and @marks.pushed == before.marks.pushed
     and @ring.continues(before.ring)
-    and @ring.document == before.ring.document
+    and @ring.input == before.ring.input
     and before.outlet.sent.is_prefix_of(@outlet.sent)
     and @ring.start >= before.ring.start
     and @ring.end == before.ring.end

@@ -1,9 +1,8 @@
-// A fixed block of memory that holds one stretch of a longer document, addressed by the document's
-// own offsets.
+// A fixed block of memory that holds a stretch of the input, addressed by the input's own offsets.
 
 import ./packing { Mark }
 
-// The ring holds the document from `start` up to `end`, beginning at the index `head`.
+// The ring holds the input from `start` up to `end`, beginning at the index `head`.
 //
 // The first few bytes of the ring are repeated after its last one. That mirror lets a reader see
 // text that crosses the seam as one slice.
@@ -14,10 +13,10 @@ pub type Ring {
   pub readonly start: Size,
   pub readonly end: Size,
   // For proofs: every byte that ever came in.
-  pub readonly document: ProofOnly<List<u8>> = proof_only([]),
+  pub readonly input: ProofOnly<List<u8>> = proof_only([]),
 } where head < capacity <= bytes.size < 2 * capacity and start <= end <= start + capacity
-  claim @document.size == @end
-  claim every offset in @start..@end { @byte_at(offset) == @document[offset] }
+  claim @input.size == @end
+  claim every offset in @start..@end { @byte_at(offset) == @input[offset] }
   claim every at in @capacity..@bytes.size {
     if is_in_use(at - @capacity, @head, @end - @start, @capacity) {
       @bytes[at] == @bytes[at - @capacity]
@@ -40,7 +39,7 @@ pub fn Ring.room(self) -> Size { @capacity - (@end - @start) }
 pub fn Ring.write(edit self, bytes: [u8]) -> Size {
   claim result == min(bytes.size, (old self).room())
   claim @start == old @start and @end == old @end + result and @continues(old self)
-  claim @shows(old @end, bytes[..result]) and @document == old @document + bytes[..result]
+  claim @shows(old @end, bytes[..result]) and @input == old @input + bytes[..result]
 
   count = min(bytes.size, @room())
   at = @index_of(@end)
@@ -116,7 +115,7 @@ inline fn zero_mirror(edit mirror: [u8], at: Size, count: Size) {
   if at < mirror.size { mirror[at..min(at + count, mirror.size)].fill(0) }
 }
 
-// `bytes` is the document from the offset `start` on.
+// `bytes` is the input from the offset `start` on.
 simd fn zero_ranges(edit bytes: [u8], start: Size, ranges: [Mark]) {
   // A short range is masked out of a row of 64 bytes, with no branch on its size. Loading a row
   // that overlaps one just stored would stall, so neighbors are left to different passes.
@@ -138,7 +137,7 @@ simd fn zero_ranges(edit bytes: [u8], start: Size, ranges: [Mark]) {
 
 fn Ring.append(edit self, bytes: [u8]) {
   claim @start == old @start and @end == old @end + bytes.size and @continues(old self)
-  claim @shows(old @end, bytes) and @document == old @document + bytes and @head == old @head
+  claim @shows(old @end, bytes) and @input == old @input + bytes and @head == old @head
   require bytes.size <= @room(), @index_of(@end) + bytes.size <= @capacity
 
   at = @index_of(@end)
@@ -149,10 +148,10 @@ fn Ring.append(edit self, bytes: [u8]) {
 // Takes in the first `count` bytes of the free space, and mirrors them.
 pub fn Ring.commit(edit self, count: Size) {
   require count <= @room(), @index_of(@end) + count <= @capacity
-  claim @document == old @document + (old self).space()[..count]
+  claim @input == old @input + (old self).space()[..count]
 
   at = @index_of(@end)
-  @document = proof_only(@document + @bytes[at..at + count])
+  @input = proof_only(@input + @bytes[at..at + count])
   mirror_size = @bytes.size - @capacity
   if at < mirror_size {
     @bytes.copy_items(at, @capacity + at, min(count, mirror_size - at))
@@ -172,7 +171,7 @@ fn Ring.index_of(self, offset: Size) -> Size {
 
 pub spec fn Ring.window(self) -> Int { @bytes.size - @capacity + 1 }
 
-// The document's byte at `offset`, if the ring holds it.
+// The input's byte at `offset`, if the ring holds it.
 pub spec fn Ring.byte_at(self, offset: Int) -> u8? {
   if not @start <= offset < @end { return none }
   at = @head + (offset - @start)

@@ -30,28 +30,28 @@ type Step = write(List<u8>) | drop(u8)
 
 test "it holds what a plain list would" (capacity: Capacity, pick: u8, steps: List<Step>) {
   window = 1 + Int(pick) % capacity
-  var ring = Ring.new(capacity, window), document = List<u8>(), start = 0
+  var ring = Ring.new(capacity, window), input = List<u8>(), start = 0
   for step in steps {
     match step {
       :write(bytes) => {
-        count = min(bytes.size, capacity - (document.size - start))
+        count = min(bytes.size, capacity - (input.size - start))
         expect ring.write(bytes) == count
-        document.extend(bytes[..count])
+        input.extend(bytes[..count])
       }
       :drop(count) => {
-        start += Int(count) % (document.size - start + 1)
+        start += Int(count) % (input.size - start + 1)
         ring.drop_before(start)
       }
     }
 
-    expect ring.start == start and ring.end == document.size
-    for offset in start..=document.size {
+    expect ring.start == start and ring.end == input.size
+    for offset in start..=input.size {
       view = ring.view(offset)
-      expect document[offset..].starts_with(view)
-      expect view.size >= min(window, document.size - offset)
+      expect input[offset..].starts_with(view)
+      expect view.size >= min(window, input.size - offset)
 
       oldest = ring.oldest(offset)
-      expect document[start..offset].starts_with(oldest) and oldest.is_empty() == (offset == start)
+      expect input[start..offset].starts_with(oldest) and oldest.is_empty() == (offset == start)
     }
   }
 }
@@ -65,18 +65,18 @@ test "a hidden name isn't left in the mirror" {
 
 type Move = write(u8) | keep(u8) | hide(u8) | hide_every_other(u8)
 
-// No two bytes of the document are alike, so a copy of one would be found wherever it was.
+// No two bytes of the input are alike, so a copy of one would be found wherever it was.
 test "no hidden byte is left anywhere in memory" (capacity: Capacity, pick: u8, moves: List<Move>) {
-  document = List.filled_by(255, offset => u8(offset + 1))
+  input = List.filled_by(255, offset => u8(offset + 1))
   var ring = Ring.new(capacity, window: 1 + Int(pick) % capacity), hidden = List<u8>()
   for move in moves {
     (start, held) = (ring.start, ring.end - ring.start)
     match move {
-      :write(count) => { _ = ring.write(document[ring.end..].first_items(count % 10)) }
+      :write(count) => { _ = ring.write(input[ring.end..].first_items(count % 10)) }
       :keep(count) => ring.drop_before(start + Int(count) % (held + 1))
       :hide(count) => {
         ring.erase_before(start + Int(count) % (held + 1))
-        hidden.extend(document[start..ring.start])
+        hidden.extend(input[start..ring.start])
       }
       :hide_every_other(count) => {
         size = Int(count) % (ring.oldest(ring.end).size + 1)
@@ -85,11 +85,11 @@ test "no hidden byte is left anywhere in memory" (capacity: Capacity, pick: u8, 
         })
 
         ring.erase_ranges_before(start + size, marks)
-        for mark in marks { hidden.push(document[mark.start]) }
+        for mark in marks { hidden.push(input[mark.start]) }
       }
     }
 
     expect ring.bytes.filter(byte => hidden.has(byte)) == []
-    for offset in ring.start..ring.end { expect document[offset..].starts_with(ring.view(offset)) }
+    for offset in ring.start..ring.end { expect input[offset..].starts_with(ring.view(offset)) }
   }
 }

@@ -1,6 +1,6 @@
 // The marks that have yet to be merged, which come in any order and leave in order of their starts.
 //
-// A mark is filed under the block of the document that it starts in, whichever checker made it.
+// A mark is filed under the block of the input that it starts in, whichever checker made it.
 // When releasing reaches a block, its marks are sorted all at once, by vector instructions.
 
 import sorted/numbers
@@ -12,7 +12,7 @@ import ./ranges { Ranges }
 const marks_per_newcomer = 16
 
 pub type Waiting {
-  // These are reused in a circle. `blocks[0]` is now the document's block number `first_block`.
+  // These are reused in a circle. `blocks[0]` is now the input's block number `first_block`.
   blocks: List<Block>,
   first_block: Size = 0,
   // Every mark that starts before this offset has left. Its block is the open one.
@@ -259,7 +259,7 @@ spec fn Waiting.open_block(self) -> Block { @blocks.get(@open()) else Block {} }
 
 spec fn Waiting.base(self) -> Int { @settled / block_size * block_size }
 
-// Where in the document the block at this place in the circle starts.
+// Where in the input the block at this place in the circle starts.
 spec fn Waiting.base_of(self, at: Int) -> Int {
   (@first_block + at + if at < @open() { @blocks.size } else { 0 }) * block_size
 }

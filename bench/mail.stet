@@ -1,4 +1,4 @@
-// Times a 16 GiB export of mail and account tables, which eight checkers mark at their own pace.
+// Times a 16 GiB input of mail and account tables, which eight checkers mark at their own pace.
 // What they find is drawn beforehand, for a sample that repeats, so the time is mostly the
 // buffer's. Pass a number of MiB for a shorter run.
 
@@ -28,7 +28,7 @@ type Reviewer {
 }
 
 fn main() {
-  export_size = (Env.args().first()?.to_int() else 16_384) << 20
+  input_size = (Env.args().first()?.to_int() else 16_384) << 20
   var rng = random.new(1), buffer = Buffer.new(4 << 20, window: 4096, id: 1)
   labels = List.filled_by(12, i => buffer.add_label("[LABEL{"S".repeat(i)}]", priority: i % 5))
   var reviewers = List<Reviewer>()
@@ -43,7 +43,7 @@ fn main() {
   while not buffer.is_done() {
     written = buffer.written()
     is_line = written % arrival_period >= arrival_period / 10 * 9
-    size = min(if is_line { 80 + rng.below(41) } else { read_size }, export_size - written)
+    size = min(if is_line { 80 + rng.below(41) } else { read_size }, input_size - written)
     is_full = buffer.write(input[..size]) is :stopped(_)
     if size == 0 { buffer.end_input() }
 

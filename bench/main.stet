@@ -4,7 +4,7 @@
 import random
 import redaction { Buffer }
 
-const document_size = 1 << 30
+const input_size = 1 << 30
 const chunk_size = 1 << 16
 const checker_count = 4
 
@@ -23,7 +23,7 @@ fn main() {
   for index, load in loads {
     start = Clock.monotonic()
     output_size = run(load, id: u32(index))
-    speed = F64(document_size) / 1e9 / (Clock.monotonic() - start).float_seconds()
+    speed = F64(input_size) / 1e9 / (Clock.monotonic() - start).float_seconds()
     Console.print("{load.name.pad_end(28)} {speed.to_fixed(2)} GB/s, {output_size} bytes out")
   }
 }
@@ -36,10 +36,10 @@ fn run(load: Load, id: u32) -> Int {
 
   var rng = random.new(1), starts = List<Int>(), round = 0, output_size = 0
   while not buffer.is_done() {
-    if buffer.written() == document_size {
+    if buffer.written() == input_size {
       buffer.end_input()
     } else {
-      _ = buffer.write(chunk.first_items(document_size - buffer.written()))
+      _ = buffer.write(chunk.first_items(input_size - buffer.written()))
     }
 
     // The first checker keeps up with the input, and the last falls three quarters of a ring

@@ -6,7 +6,7 @@ import redaction { Buffer }
 // Each round writes `step` bytes. Then every checker marks those, and clears all but `lookahead`.
 data Load {
   name: Text,
-  document_size: Int = 256 << 20,
+  input_size: Int = 256 << 20,
   capacity: Int = 1 << 20,
   step: Int = 1 << 16,
   lookahead: Int = 0,
@@ -17,8 +17,8 @@ data Load {
 }
 
 const loads: List<Load> = [
-  Load { name: "tiny documents", document_size: 256, capacity: 256 },
-  Load { name: "small documents, large ring", document_size: 20_000, capacity: 4 << 20 },
+  Load { name: "tiny inputs", input_size: 256, capacity: 256 },
+  Load { name: "small inputs, large ring", input_size: 20_000, capacity: 4 << 20 },
   Load { name: "no marks", spacing: 1 << 40 },
   Load { name: "one checker", checker_count: 1 },
   Load { name: "a hundred checkers", checker_count: 100 },
@@ -38,7 +38,7 @@ fn main() {
   for load in loads {
     var rng = random.new(1), output_size = 0
     start = Clock.monotonic()
-    for _ in 0..(256 << 20) / load.document_size {
+    for _ in 0..(256 << 20) / load.input_size {
       buffer_count += 1
       output_size += run(load, text, edit rng, id: buffer_count)
     }
@@ -56,10 +56,10 @@ fn run(load: Load, text: [u8], edit rng: random.Rng, id: u32) -> Int {
 
   var starts = checkers.map(_ => rng.below(max_gap)), output_size = 0
   while not buffer.is_done() {
-    _ = buffer.write(text[..min(load.step, load.document_size - buffer.written())])
+    _ = buffer.write(text[..min(load.step, load.input_size - buffer.written())])
     written = buffer.written()
-    if written == load.document_size { buffer.end_input() }
-    cursor = if written == load.document_size { written } else { max(written - load.lookahead, 0) }
+    if written == load.input_size { buffer.end_input() }
+    cursor = if written == load.input_size { written } else { max(written - load.lookahead, 0) }
     for index, checker in checkers {
       edit start = starts[index]
       while start < written {

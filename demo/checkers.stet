@@ -5,7 +5,7 @@ import extra/multi_search { Searcher }
 
 pub const window = 4096
 
-// Mail allows a bar in an address too, but in an export that's the edge of a column.
+// Mail allows a bar in an address too, but in a table that's the edge of a column.
 const address_ascii = ascii_set_where(c => c.is_letter() or c.is_digit() or address_signs.has(c))
 const address_signs = "@.!#$%&'*+-/=?^_`\{}~"
 

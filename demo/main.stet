@@ -19,7 +19,7 @@ fn main() -> u8 {
 
   clients = Clients.new(names)
 
-  // This program makes just one buffer. If yours makes more, even to try a document again, count
+  // This program makes just one buffer. If yours makes more, even to try an input again, count
   // them and give each a new id, so that none takes another's checkers or labels.
   var buffer = Buffer.new(capacity, window, id: 1)
   client_checker = buffer.add_checker("clients")

@@ -142,7 +142,7 @@ test "it hides all of any address, and only that" (left: [Char], right: [Char], 
   expect run([], stdin) == (0, "to{edge}[EMAIL]{edge}today")
 }
 
-test "it hides a name that isn't UTF-8, as in a Latin-1 export" {
+test "it hides a name that isn't UTF-8, as in a Latin-1 input" {
   name = concat(["M", [u8(0xFC)], "ller"])
   stdin = FakeStdin.new(concat(["Herr ", name, " paid"]))
   expect run([system.decode_file_name(name)], stdin) == (0, "Herr [CLIENT] paid")

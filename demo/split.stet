@@ -18,7 +18,7 @@ table Secret | label: Str  | priority: Int {
   accounts   | "[ACCOUNT]" | 2
 }
 
-type Export {
+type Splitter {
   buffer: Buffer,
   clients: Clients,
   // Both of these are in the order of `Secret.all`.
@@ -26,13 +26,13 @@ type Export {
   labels: List<Label>,
   folder: Path,
   // The files whose records aren't out yet, oldest first.
-  inputs: Deque<Input> = Deque(),
+  pending: Deque<SourceFile> = Deque(),
   // The file of the document that's coming out.
   output: Output? = none,
 }
 
-// A file whose bytes begin at this offset of the export.
-data Input { name: Text, start: Size }
+// A file whose bytes begin at this offset of the input.
+data SourceFile { name: Text, start: Size }
 
 // A release can have a piece every few bytes, so they're gathered, and written in one call.
 type Output { file: io.File, unwritten: List<u8> = [] }
@@ -50,30 +50,30 @@ fn main() -> u8 {
     return 2
   }
 
-  var split = Export.new(Clients.new(clients), "{target}")
+  var splitter = Splitter.new(Clients.new(clients), "{target}")
   names = io.list_names("{source}")
   io.make_folders("{target}")
-  split.run("{source}", names) catch TooLong(error) {
+  splitter.run("{source}", names) catch TooLong(error) {
     // Failing from main would cut a long name short, and quote some bytes in another way.
-    _ = Stderr.write("error: {split.locate(error)}\n")
+    _ = Stderr.write("error: {splitter.locate(error)}\n")
     return 1
   }
 
   0
 }
 
-fn Export.new(take clients: Clients, take folder: Path) -> Export {
+fn Splitter.new(take clients: Clients, take folder: Path) -> Splitter {
   // If your program makes more than one buffer, count them and give each a new id.
   var buffer = Buffer.new(capacity, window, id: 1)
   handles = Secret.all.map(secret => buffer.add_checker(secret.name))
   labels = Secret.all.map(secret => buffer.add_label(secret.label, secret.priority))
-  Export { buffer, clients, checkers: handles, labels, folder }
+  Splitter { buffer, clients, checkers: handles, labels, folder }
 }
 
-fn Export.run(edit self, source: Path, names: [Text]) {
+fn Splitter.run(edit self, source: Path, names: [Text]) {
   for name in names {
     @buffer.begin_document(name)
-    @inputs.push_back(Input { name, start: @buffer.written() })
+    @pending.push_back(SourceFile { name, start: @buffer.written() })
     io.open("{source}/{name}").read_with(bytes => @write(bytes))
   }
 
@@ -82,14 +82,14 @@ fn Export.run(edit self, source: Path, names: [Text]) {
 }
 
 // Words an error by the file that it's in, which may be well behind the one that's being read.
-fn Export.locate(self, error: TooLong) -> Text {
-  begun = @inputs.count(input => input.start <= error.offset)
-  input = @inputs[begun - 1]
-  "{quote(input.name)}: {TooLong { offset: error.offset - input.start }}"
+fn Splitter.locate(self, error: TooLong) -> Text {
+  begun = @pending.count(file => file.start <= error.offset)
+  file = @pending[begun - 1]
+  "{quote(file.name)}: {TooLong { offset: error.offset - file.start }}"
 }
 
 // All of these bytes have to be in before the next document begins, or they'd become part of it.
-fn Export.write(edit self, bytes: [u8]) {
+fn Splitter.write(edit self, bytes: [u8]) {
   var accepted = 0
   while @buffer.write(bytes[accepted..]) is :stopped(full) {
     accepted += full.accepted
@@ -98,7 +98,7 @@ fn Export.write(edit self, bytes: [u8]) {
 }
 
 // A view stops at the end of its document, so each checker gets through at most one.
-fn Export.check_and_release(edit self) {
+fn Splitter.check_and_release(edit self) {
   for index, secret in Secret.all {
     apply(edit @buffer, @checkers[index], @labels[index], view => find(secret, view, @clients))
   }
@@ -114,13 +114,13 @@ fn Export.check_and_release(edit self) {
     }
     :record(record) => {
       (@output.take() else panic("the opening came first")).close()
-      @inputs.pop_front()
+      @pending.pop_front()
       Console.print(log_line(record, @checkers, @labels))
     }
   })
 
   if edit @output is some(output) { output.flush() }
-  _ = @buffer.take_map()  // It would grow with the export, and the records don't need it.
+  _ = @buffer.take_map()  // It would grow with the input, and the records don't need it.
 }
 
 fn Output.flush(edit self) {

@@ -143,7 +143,7 @@ test "a document may end anywhere near the end of the ring, or long after it" {
   expect Fs.files["out/0.txt"] == "{filler} [CLIENT]" and Fs.files["out/1.txt"] == "[CLIENT] left"
 }
 
-test "an export may have no documents" {
+test "a folder may have no files" {
   io.make_folders("in")
   expect run(["in", "out"]) == (0, "")
 }

@@ -1,5 +1,5 @@
 #!/bin/bash
-# Runs the built demos on large exports, and checks their answers. Each time is compared with that
+# Runs the built demos on large inputs, and checks their answers. Each time is compared with that
 # of another run, so that the machine's speed doesn't matter.
 set -eu
 export LC_ALL=C
@@ -20,8 +20,8 @@ done
 cd "$work"
 mkdir in
 
-# Both of these take the clients' names, and read in/export.
-redact() { ./main "$@" < in/export > redacted; }
+# Both of these take the clients' names, and read in/text.
+redact() { ./main "$@" < in/text > redacted; }
 split() { ./split in out "$@" > log; }
 
 # Prints the least processor time of three runs, in ms. Other scripts run beside this one, so the
@@ -46,15 +46,15 @@ expect_near() {
 awk 'BEGIN {
   for (i = 0; i < 2000000; i++)
     printf "%d,%d,user%d@x.org,%d.50\n", 10000000 + i, 70000000 + i, i, i % 1000
-}' > in/export
+}' > in/text
 redacting=$(least_time redact)
 splitting=$(least_time split)
 [ "$(wc -c < redacted)" -eq 69780000 ] && cmp redacted out/0.txt || fail "the ledger is wrong"
-entry='0.txt "export" "[ACCOUNT],[ACCOUNT],[EMAIL],0.50": 6000000 hidden'
+entry='0.txt "text" "[ACCOUNT],[ACCOUNT],[EMAIL],0.50": 6000000 hidden'
 [ "$(cat log)" = "$entry by emails [EMAIL], accounts [ACCOUNT]" ] || fail "$(cat log)"
 expect_near "splitting a ledger" "$splitting" "$redacting"
 
-# Takes a title for the clients that are on standard input. Only `Bean Caanbe` is in the export,
+# Takes a title for the clients that are on standard input. Only `Bean Caanbe` is in the input,
 # and `alone` has each demo's time with just that client.
 expect_quick_with() {
   mapfile -t clients
@@ -67,7 +67,7 @@ expect_quick_with() {
 }
 
 letter='Dear Anna, the papers came in on time, and we have sent one to'
-yes "$letter Bean Caanbe." | head -n 2000000 > in/export
+yes "$letter Bean Caanbe." | head -n 2000000 > in/text
 yes "$letter [CLIENT]." | head -n 2000000 > expected
 declare -A alone
 for demo in redact split; do alone[$demo]=$(least_time "$demo" 'Bean Caanbe'); done

@@ -1,5 +1,5 @@
 // Streams 5 GiB, which is past any 32-bit offset, through a ring of 1 MB, and checks every byte
-// that comes out. The document is one line repeated, in which two checkers mark overlapping ranges.
+// that comes out. The input is one line repeated, in which two checkers mark overlapping ranges.
 
 import redaction { Buffer, Checker, Label }
 

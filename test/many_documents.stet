@@ -1,4 +1,4 @@
-// Runs exports of very many documents, each of which would take hours if a call's time grew in
+// Runs inputs of very many documents, each of which would take hours if a call's time grew in
 // proportion to the documents that are waiting, or to a document's grounds.
 
 import redaction { Buffer, Checker, Ground, Label, Record, Span }

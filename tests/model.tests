@@ -7,7 +7,7 @@ import redaction {
 }
 import ./plain { Part, Plain, PlainDocument, PlainEvent, PlainLabel, PlainMark, PlainRecord }
 
-// The document has only lower-case letters and line breaks, and no label begins with either.
+// The input has only lower-case letters and line breaks, and no label begins with either.
 const labels: List<PlainLabel> = [
   PlainLabel { text: "A", priority: 0 },
   PlainLabel { text: "", priority: Int.min_value() + 1 },
@@ -71,11 +71,11 @@ fn Pair.take_step(edit self, step: Step) {
     :mark(who, skip, size, label) => @mark(Int(who) % @checkers.size, skip, size, label)
     :advance(who, distance) => {
       index = Int(who) % @checkers.size
-      @advance(index, min(@plain.cursors[index] + distance, @plain.document.size))
+      @advance(index, min(@plain.cursors[index] + distance, @plain.input.size))
     }
     :advance_others(who, distance) => for index in 0..@checkers.size {
       if index == Int(who) % @checkers.size { continue }
-      @advance(index, min(@plain.cursors[index] + distance, @plain.document.size))
+      @advance(index, min(@plain.cursors[index] + distance, @plain.input.size))
     }
     :release => @release()
     :release_some(count) => @release_some(Int(count) % 4)
@@ -106,16 +106,16 @@ fn letters(start: Int, size: Int) -> List<u8> {
 fn Pair.begin(edit self, name: Str) {
   if @has_ended {
     expect @buffer.begin_document(name) fails :input_has_ended
-  } else if @plain.begun.is_empty() and not @plain.document.is_empty() {
+  } else if @plain.documents.is_empty() and not @plain.input.is_empty() {
     expect @buffer.begin_document(name) fails :input_has_begun
   } else {
-    expect @buffer.begin_document(name) == @plain.begun.size
-    @plain.begun.push(PlainDocument { name, start: @plain.document.size })
+    expect @buffer.begin_document(name) == @plain.documents.size
+    @plain.documents.push(PlainDocument { name, start: @plain.input.size })
   }
 }
 
 fn Pair.write(edit self, size: Int) {
-  written = @plain.document.size
+  written = @plain.input.size
   bytes = letters(written, size)
   if @has_ended {
     expect @buffer.write(bytes) fails :input_has_ended
@@ -123,7 +123,7 @@ fn Pair.write(edit self, size: Int) {
   }
 
   accepted = min(size, @capacity - (written - @buffer.released()))
-  @plain.document.extend(bytes[..accepted])
+  @plain.input.extend(bytes[..accepted])
   match @buffer.write(bytes) {
     :all => { expect accepted == size }
     :stopped(full) => {
@@ -138,7 +138,7 @@ fn Pair.fill(edit self, size: Int) {
     return
   }
 
-  written = @plain.document.size
+  written = @plain.input.size
   var bytes = List<u8>()
   filled = @buffer.fill((edit space) => {
     expect not space.is_empty()
@@ -150,11 +150,11 @@ fn Pair.fill(edit self, size: Int) {
 
   was_full = written - @buffer.released() == @capacity
   expect filled == if was_full { :full(@holdup()) } else { :added(bytes.size) }
-  @plain.document.extend(bytes)
+  @plain.input.extend(bytes)
 }
 
 fn Pair.mark(edit self, index: Int, skip: Int, size: Int, pick: Int) {
-  (cursor, written) = (@plain.cursors[index], @plain.document.size)
+  (cursor, written) = (@plain.cursors[index], @plain.input.size)
   if cursor == written { return }
   start = cursor + skip % (written - cursor)
   (end, label) = (min(start + 1 + size % 6, written), pick % labels.size)
@@ -194,7 +194,7 @@ fn Pair.advance(edit self, index: Int, offset: Int) {
 
 fn Pair.try_checker(edit self) {
   name = "checker {@checkers.size}"
-  if @plain.document.is_empty() {
+  if @plain.input.is_empty() {
     @checkers.push(@buffer.add_checker(name))
     @plain.cursors.push(0)
   } else {
@@ -242,7 +242,7 @@ fn Pair.try_view(self, index: Int, edge: Edge) {
 }
 
 fn Pair.offset_of(self, edge: Edge, index: Int) -> Int {
-  (cursor, written) = (@plain.cursors[index], @plain.document.size)
+  (cursor, written) = (@plain.cursors[index], @plain.input.size)
   match edge {
     :lowest => Int.min_value()
     :oldest => @buffer.released()
@@ -259,7 +259,7 @@ fn Pair.offset_of(self, edge: Edge, index: Int) -> Int {
 // Why a checker may not touch these offsets, if it may not.
 fn Pair.refusal(self, index: Int, start: Int, end: Int) -> Refusal? {
   if start < @plain.cursors[index] { return :already_cleared }
-  if end > @plain.document.size { :not_written } else { none }
+  if end > @plain.input.size { :not_written } else { none }
 }
 
 fn refusal_of(call: fn() fails Refusal) -> Refusal? {
@@ -283,7 +283,7 @@ fn Pair.release_some(edit self, count: Int) {
 
 fn Pair.release_at_most(edit self, count: Int) {
   var left = count
-  if @plain.begun.is_empty() {
+  if @plain.documents.is_empty() {
     @buffer.release(piece => accept(:piece(piece), edit left, edit @output))
   } else {
     @buffer.release_documents(event => {
@@ -330,18 +330,18 @@ fn Pair.holdup(self) -> Holdup {
   if cursor > @buffer.released() { return :output }
   index = @plain.cursors.find(cursor) else panic("someone is the slowest")
   number = @plain.number_at(cursor)
-  document = number.map(it => Document { number: it, name: @plain.begun[it].name })
+  document = number.map(it => Document { number: it, name: @plain.documents[it].name })
   :checker(Laggard { checker: @checkers[index], name: "checker {index}", cursor, document })
 }
 
 fn Pair.check_state(self) {
-  written = @plain.document.size
+  written = @plain.input.size
   expect @buffer.written() == written and @buffer.released() <= @plain.cleared()
   is_full = written - @buffer.released() == @capacity
   expect @buffer.holdup() == if is_full { some(@holdup()) } else { none }
 
   expect @buffer.cleared() == @plain.cleared()
-  are_records_out = @events.count(event => event is :record(_)) == @plain.begun.size
+  are_records_out = @events.count(event => event is :record(_)) == @plain.documents.size
   expect @buffer.is_done() == (@has_ended and @buffer.released() == written and are_records_out)
   for index, cursor in @plain.cursors { @check_view(@buffer.view(@checkers[index]), cursor) }
 }
@@ -349,16 +349,16 @@ fn Pair.check_state(self) {
 fn Pair.check_view(self, view: View, offset: Int) {
   number = @plain.number_at(offset)
   end = @plain.end_of(number else 0, @has_ended)
-  rest = @plain.document[offset..end else @plain.document.size]
+  rest = @plain.input[offset..end else @plain.input.size]
   expect view.start == offset and rest.starts_with(view.bytes)
   expect view.bytes.size >= min(@window, rest.size)
   expect view.document == number and view.is_last == (end == offset + view.bytes.size)
-  expect view.ends_input() == (@has_ended and offset + view.bytes.size == @plain.document.size)
+  expect view.ends_input() == (@has_ended and offset + view.bytes.size == @plain.input.size)
 }
 
 fn Pair.finish(edit self) {
   @take_step(:end_input)
-  for index in 0..@checkers.size { @advance(index, @plain.document.size) }
+  for index in 0..@checkers.size { @advance(index, @plain.input.size) }
   @release()
   expect @buffer.is_done()
 

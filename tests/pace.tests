@@ -4,7 +4,7 @@ import redaction { Buffer, Checker, Label }
 import sim
 import tasks
 
-shared port Export = Shared { feed, check, drain }
+shared port Pipeline = Shared { feed, check, drain }
 
 type Shared { buffer: Buffer, input: List<u8>, output: List<u8> = [] }
 
@@ -44,18 +44,18 @@ test "the output is the same at any pace" {
     var buffer = Buffer.new(9, window: 7, id: 1)
     (names, streets) = (buffer.add_checker("names"), buffer.add_checker("streets"))
     (name, street) = (buffer.add_label("[NAME]", 1), buffer.add_label("[STREET]", 2))
-    with Export = Shared {
+    with Pipeline = Shared {
       buffer,
       input: copy "Ann Lee lives at Ann Lee Row, off Lee Row.".bytes,
     } {
       _ = tasks.all(
-        () => repeat_until(() => Export.feed()),
-        () => repeat_until(() => Export.check(names, "Ann Lee", name)),
-        () => repeat_until(() => Export.check(streets, "Lee Row", street)),
-        () => repeat_until(() => Export.drain() is not none),
+        () => repeat_until(() => Pipeline.feed()),
+        () => repeat_until(() => Pipeline.check(names, "Ann Lee", name)),
+        () => repeat_until(() => Pipeline.check(streets, "Lee Row", street)),
+        () => repeat_until(() => Pipeline.drain() is not none),
       )
 
-      expect Export.drain() == "[NAME] lives at [STREET], off [STREET]."
+      expect Pipeline.drain() == "[NAME] lives at [STREET], off [STREET]."
     }
   })
 }

@@ -1,4 +1,4 @@
-// The plain version. It keeps the whole document and every mark, works a byte at a time, and shares
+// The plain version. It keeps the whole input and every mark, works a byte at a time, and shares
 // no code with the package.
 
 pub data PlainLabel { text: Text, priority: Int }
@@ -24,9 +24,9 @@ pub data Part { start: Int, end: Int, output: List<u8>, label: Int? }
 pub data Plain {
   labels: List<PlainLabel>,
   cursors: List<Int>,
-  document: List<u8> = [],
+  input: List<u8> = [],
   marks: List<PlainMark> = [],
-  begun: List<PlainDocument> = [],
+  documents: List<PlainDocument> = [],
 }
 
 pub fn Plain.cleared(self) -> Int { @cursors.min() else panic("there is always a checker") }
@@ -41,7 +41,7 @@ pub fn Plain.parts(self) -> List<Part> {
 
     inside = @marks.filter(mark => start <= mark.start < end).map(mark => mark.label)
     label = inside.max_by(each => (@labels[each].priority, -each))
-    output = if label is some(best) { @labels[best].text.bytes } else { @document[start..end] }
+    output = if label is some(best) { @labels[best].text.bytes } else { @input[start..end] }
     parts.push(Part { start, end, output, label })
     start = end
   }
@@ -50,21 +50,21 @@ pub fn Plain.parts(self) -> List<Part> {
 }
 
 pub fn Plain.number_at(self, offset: Int) -> Int? {
-  @begun.find_last_where(document => document.start <= offset)
+  @documents.find_last_where(document => document.start <= offset)
 }
 
 // Where a document ends, if it has.
 pub fn Plain.end_of(self, number: Int, has_input_ended: Bool) -> Int? {
-  if @begun.get(number + 1) is some(next) { return next.start }
-  if has_input_ended { @document.size } else { none }
+  if @documents.get(number + 1) is some(next) { return next.start }
+  if has_input_ended { @input.size } else { none }
 }
 
 // Everything that the documents should have given once all that's ready has been released.
 pub fn Plain.events(self, has_input_ended: Bool) -> List<PlainEvent> {
   var events = List<PlainEvent>(), new_start = 0
-  for number, PlainDocument { name, start } in @begun {
+  for number, PlainDocument { name, start } in @documents {
     known_end = @end_of(number, has_input_ended)
-    alone = @cut_out(start, known_end else @document.size)
+    alone = @cut_out(start, known_end else @input.size)
     parts = alone.parts()
     events.push(:opening(number, name))
     for part in parts {
@@ -92,10 +92,10 @@ pub fn Plain.events(self, has_input_ended: Bool) -> List<PlainEvent> {
   events
 }
 
-// The document's own first line, with a label for each range that starts in it. That still has to
-// be one line of at most 60 bytes.
+// The input's own first line, with a label for each range that starts in it. That still has to be
+// one line of at most 60 bytes.
 fn Plain.first_line(self) -> List<u8> {
-  size = line_of(@document).size
+  size = line_of(@input).size
   line_of(@parts().filter(part => part.start < size).flat_map(part => part.output))
 }
 
@@ -115,7 +115,7 @@ fn Plain.cut_out(self, start: Int, end: Int) -> Plain {
   Plain {
     labels: @labels,
     cursors: [min(@cleared(), end) - start],
-    document: @document[start..end],
+    input: @input[start..end],
     marks: marks.map(mark => PlainMark {
       ..mark,
       start: mark.start - start,

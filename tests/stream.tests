@@ -1,4 +1,4 @@
-// Compares the package with a plain version on documents that are too long for model.tests: rings
+// Compares the package with a plain version on inputs that are too long for model.tests: rings
 // of many kilobytes, marks of any size, and thousands of labels. Each piece has to be the same.
 
 import random
@@ -16,7 +16,7 @@ type Stream {
   labels: List<Label> = [],
   priorities: List<Int> = [],
   cells: List<Cell> = [],
-  // How much of the document has come out, and how long that output is.
+  // How much of the input has come out, and how long that output is.
   old_end: Int = 0,
   new_end: Int = 0,
   replacements: List<Replacement> = [],
