@@ -54,11 +54,8 @@ pub fn Documents.begin(edit self, name: Str, start: Size) {
   @count += 1
 }
 
-// Notes a mark's ground, or returns false if the mark has bytes in two documents. This can't wait
-// for the release, since merging forgets the checkers and the labels that lose.
-//
-// `Buffer.check_undivided` says why it's `simd`.
-pub simd fn Documents.add_ground(edit self, checker: Size, mark: Mark) -> Bool {
+// Returns false if the mark has bytes in two documents. unlikely.stet says why it's `simd`.
+pub simd fn Documents.admit_mark(edit self, checker: Size, mark: Mark) -> Bool {
   proved require @can_find(mark.start)
   claim result == @is_in_one(mark.start, mark.end) and @closed() == (old self).closed()
   claim if result {
@@ -68,19 +65,32 @@ pub simd fn Documents.add_ground(edit self, checker: Size, mark: Mark) -> Bool {
   }
 
   number = @number_at(mark.start)
-  if @next_start(number) is some(next) and next < mark.end { return false }
-  ground = (checker, mark.label)
-  @entry(number).grounds.add(ground)
-  @noted = proof_only(@noted + [Noted { offset: mark.start, ground }])
+  if @ends_before(number, mark.end) { return false }
+  @add_ground(number, checker, mark)
   true
 }
 
-// Whether the range has bytes in two documents. It's `simd` only so that it isn't inlined.
-pub simd fn Documents.divides(self, start: Size, end: Size) -> Bool {
+// Returns false if the advance has bytes in two documents. unlikely.stet says why it's `simd`.
+pub simd fn Documents.admit_advance(self, start: Size, end: Size) -> Bool {
   proved require @can_find(start)
-  claim result != @is_in_one(start, end)
+  claim result == @is_in_one(start, end)
 
-  @next_start(@number_at(start)) is some(next) and next < end
+  not @ends_before(@number_at(start), end)
+}
+
+fn Documents.ends_before(self, number: Size, offset: Size) -> Bool {
+  @next_start(number) is some(next) and next < offset
+}
+
+// This can't wait for the release, since merging forgets the checkers and the labels that lose.
+fn Documents.add_ground(edit self, number: Size, checker: Size, mark: Mark) {
+  proved require @owns(number, mark.start)
+  claim @noted == old @noted + [Noted { offset: mark.start, ground: (checker, mark.label) }]
+  claim @closed() == (old self).closed()
+
+  ground = (checker, mark.label)
+  @entry(number).grounds.add(ground)
+  @noted = proof_only(@noted + [Noted { offset: mark.start, ground }])
 }
 
 // How many records are out, which is also the number of the oldest document that's waiting.

@@ -23,6 +23,7 @@ import ./packing { Mark }
 import ./ring { Ring }
 import ./rules { are_right }
 import ./stamps { stamp_of }
+import ./unlikely { unlikely }
 
 // These stay here, since `stet doc` doesn't follow an alias that's in a part.
 pub type Document = documents.Document
@@ -194,8 +195,8 @@ pub fn Buffer.mark(edit self, checker: Checker, start: Int, end: Int, label: Lab
   if end <= start { fail :empty_range }
   @check_uncleared(checker, start, end)
   mark = Mark { start, end, label: label.index }
-  @check_undivided() catch _ {
-    if not @documents.add_ground(checker.index, mark) { fail :in_two_documents }
+  if unlikely(@has_documents()) and not @documents.admit_mark(checker.index, mark) {
+    fail :in_two_documents
   }
 
   proof rules.after_mark(@outlet.sent, @ring.input, @marks.pushed, @labels, mark)
@@ -217,7 +218,10 @@ pub fn Buffer.advance(edit self, checker: Checker, offset: Int) fails Refusal {
   }
 
   @check_uncleared(checker, offset, offset)
-  if @has_documents() and @documents.divides(@cursor(checker), offset) { fail :in_two_documents }
+  if @has_documents() and not @documents.admit_advance(@cursor(checker), offset) {
+    fail :in_two_documents
+  }
+
   @cursors[checker.index].offset = offset
 }
 

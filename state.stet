@@ -103,15 +103,6 @@ type Cursor { name: Text, stamp: u32, offset: Size }
 
 fn Buffer.has_documents(self) -> Bool { @documents.count > 0 }
 
-data HasDocuments {}
-
-// Marks and views catch this, rather than test `has_documents`, because the compiler takes a
-// failure to be rare. What they then call is `simd` only so that it isn't inlined. Without both,
-// the code for documents slows a caller's loop of marks by 5%, even if no document begins.
-fn Buffer.check_undivided(self) fails HasDocuments {
-  if @has_documents() { fail HasDocuments {} }
-}
-
 fn Buffer.checker_at(self, index: Size) -> Checker {
   Checker { index, stamp: @cursors[index].stamp }
 }

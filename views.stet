@@ -12,12 +12,10 @@ fn Buffer.view_at(self, offset: Size) -> View {
     is_last: @has_input_ended and offset + bytes.size == @written(),
   }
 
-  @check_undivided() catch _ { return @within_document(view) }
-
-  view
+  if unlikely(@has_documents()) { @within_document(view) } else { view }
 }
 
-// Numbers a view, and stops it where its document ends.
+// Numbers a view, and stops it where its document ends. unlikely.stet says why it's `simd`.
 simd fn Buffer.within_document(self, view: View) -> View {
   proved require @documents.can_find(view.start)
 
