@@ -4,30 +4,20 @@
 import io
 import redaction { Buffer }
 import system { Stdin, Stdout }
-import ./checkers {
-  Clients, apply, find_names, find_words, is_account, is_address, is_address_byte, window,
-}
+import ./checkers { BadName, Checkers, Clients, window }
 
 const capacity = 1 << 20
 
 fn main() -> u8 {
-  names = Env.args().map(name => name.exact_bytes())
-  if names.any(name => not 1 <= name.size <= window) {
-    Log.line("a client's name has to be from 1 to {window} bytes long")
+  clients = Clients.new(Env.args().map(name => name.exact_bytes())) catch BadName(error) {
+    Log.line("{error}")
     return 2
   }
-
-  clients = Clients.new(names)
 
   // This program makes just one buffer. If yours makes more, even to try an input again, count
   // them and give each a new id, so that none takes another's checkers or labels.
   var buffer = Buffer.new(capacity, window, id: 1)
-  client_checker = buffer.add_checker("clients")
-  email_checker = buffer.add_checker("emails")
-  account_checker = buffer.add_checker("accounts")
-  client = buffer.add_label("[CLIENT]", priority: 1)
-  account = buffer.add_label("[ACCOUNT]", priority: 2)
-  email = buffer.add_label("[EMAIL]", priority: 3)
+  checkers = Checkers.add_to(edit buffer, clients)
 
   var is_reading = true, hidden = 0
   while not buffer.is_done() {
@@ -36,9 +26,8 @@ fn main() -> u8 {
       buffer.end_input()
     }
 
-    apply(edit buffer, client_checker, client, view => find_names(view, clients))
-    apply(edit buffer, email_checker, email, view => find_words(view, is_address_byte, is_address))
-    apply(edit buffer, account_checker, account, view => find_words(view, u8.is_digit, is_account))
+    // Each checker views the bytes at its cursor, marks what it finds there, and advances.
+    checkers.take_turns(edit buffer)
 
     buffer.release(piece => Stdout.write(piece.bytes))
     hidden += buffer.take_map().replacements.size

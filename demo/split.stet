@@ -3,27 +3,15 @@
 
 import io
 import json
-import redaction { Buffer, Checker, Label, Record, View }
+import redaction { Buffer, Record }
 import unix { Stderr }
-import ./checkers {
-  Clients, Findings, TooLong, apply, find_names, find_words, is_account, is_address,
-  is_address_byte, window,
-}
+import ./checkers { BadName, Checkers, Clients, TooLong, window }
 
 const capacity = 1 << 20
 
-table Secret | label: Str  | priority: Int {
-  clients    | "[CLIENT]"  | 1
-  emails     | "[EMAIL]"   | 3
-  accounts   | "[ACCOUNT]" | 2
-}
-
 type Splitter {
   buffer: Buffer,
-  clients: Clients,
-  // Both of these are in the order of `Secret.all`.
-  checkers: List<Checker>,
-  labels: List<Label>,
+  checkers: Checkers,
   folder: Path,
   // The files whose records aren't out yet, oldest first.
   pending: Deque<SourceFile> = Deque(),
@@ -44,13 +32,12 @@ fn main() -> u8 {
     return 2
   }
 
-  clients = args[2..].map(name => name.exact_bytes())
-  if clients.any(name => not 1 <= name.size <= window) {
-    Log.line("a client's name has to be from 1 to {window} bytes long")
+  clients = Clients.new(args[2..].map(name => name.exact_bytes())) catch BadName(error) {
+    Log.line("{error}")
     return 2
   }
 
-  var splitter = Splitter.new(Clients.new(clients), "{target}")
+  var splitter = Splitter.new(clients, "{target}")
   names = io.list_names("{source}")
   io.make_folders("{target}")
   splitter.run("{source}", names) catch TooLong(error) {
@@ -65,9 +52,8 @@ fn main() -> u8 {
 fn Splitter.new(take clients: Clients, take folder: Path) -> Splitter {
   // If your program makes more than one buffer, count them and give each a new id.
   var buffer = Buffer.new(capacity, window, id: 1)
-  handles = Secret.all.map(secret => buffer.add_checker(secret.name))
-  labels = Secret.all.map(secret => buffer.add_label(secret.label, secret.priority))
-  Splitter { buffer, clients, checkers: handles, labels, folder }
+  checkers = Checkers.add_to(edit buffer, clients)
+  Splitter { buffer, checkers, folder }
 }
 
 fn Splitter.run(edit self, source: Path, names: [Text]) {
@@ -99,10 +85,7 @@ fn Splitter.write(edit self, bytes: [u8]) {
 
 // A view stops at the end of its document, so each checker gets through at most one.
 fn Splitter.check_and_release(edit self) {
-  for index, secret in Secret.all {
-    apply(edit @buffer, @checkers[index], @labels[index], view => find(secret, view, @clients))
-  }
-
+  @checkers.take_turns(edit @buffer)
   @buffer.release_documents(event => match event {
     // A file is named by its number, since a name may repeat, or be a secret itself.
     :opening(document) => {
@@ -115,7 +98,7 @@ fn Splitter.check_and_release(edit self) {
     :record(record) => {
       (@output.take() else panic("the opening came first")).close()
       @pending.pop_front()
-      Console.print(log_line(record, @checkers, @labels))
+      Console.print(log_line(record, @checkers))
     }
   })
 
@@ -134,21 +117,8 @@ fn Output.close(take self) {
   @file.close()
 }
 
-fn find(secret: Secret, view: View, clients: Clients) -> Findings {
-  match secret {
-    :clients => find_names(view, clients)
-    :emails => find_words(view, is_address_byte, is_address)
-    :accounts => find_words(view, u8.is_digit, is_account)
-  }
-}
-
-fn log_line(record: Record, handles: [Checker], labels: [Label]) -> Text {
-  grounds = record.grounds.map(ground => {
-    checker = handles.find(ground.checker) else panic("the checker was added")
-    label = labels.find(ground.label) else panic("the label was added")
-    "{Secret.all[checker].name} {Secret.all[label].label}"
-  })
-
+fn log_line(record: Record, checkers: Checkers) -> Text {
+  grounds = record.grounds.map(ground => checkers.describe(ground))
   (name, line) = (quote(record.name), quote(record.first_line.utf8_lossy()))
   "{record.number}.txt {name} {line}: {record.label_count} hidden"
     + if grounds.is_empty() { "" } else { " by {grounds.join(", ")}" }

@@ -100,7 +100,8 @@ test "the log escapes every character that could garble it, and is otherwise JSO
     grounds: [],
   }
 
-  expect log_line(record, [], []) == "0.txt \"{expected}\" \"\": 0 hidden"
+  splitter = Splitter.new(Clients.new([]), "out")
+  expect log_line(record, splitter.checkers) == "0.txt \"{expected}\" \"\": 0 hidden"
 }
 
 // Draws from the blocks that have Unicode's controls, line breaks and direction marks.
