@@ -31,42 +31,6 @@ fn Buffer.release_opening<E>(edit self, emit: fn(Event) fails E) fails E {
   @openings = proof_only(@openings + [Opened { pieces: @outlet.sent.size }])
 }
 
-// Releases the pieces that begin in the open document's first line, and gathers the line from them.
-// They're the same pieces that `release_up_to` would give, so the last may go on after the line.
-fn Buffer.release_first_line<E>(edit self, cleared: Size, emit: fn(Piece) fails E) fails E {
-  proved require cleared <= @written() and every cursor in @cursors { cleared <= cursor.offset }
-  proved require @released() <= cleared and @is_open_up_to(cleared)
-  proved require @documents.is_open and @first_line.end <= cleared
-  claim @only_frees(old self) and @released() <= cleared
-  claim @may_free_up_to(cleared) and @first_line.end <= cleared
-
-  @first_line.search(@ring, cleared)
-  while @released() < cleared and @map.old_span.end < @first_line.end {
-    invariant @only_frees(old self) and @released() <= cleared
-    invariant @may_free_up_to(cleared) and @first_line.end <= cleared
-    decreases cleared - @released()
-
-    @marks.settle(cleared, @labels)
-    left = @first_line.end - @map.old_span.end
-    var share = List<u8>()
-    spec count = @outlet.sent.size
-    prove every earlier in @first_line.shares { earlier.piece < count }
-    @release_piece(cleared, piece => {
-      emit(piece)
-      share.extend(share_of(piece, left))
-    })
-
-    if not share.is_empty() {
-      prove @outlet.sent.size == count + 1
-      spec sent = @outlet.sent[count]
-      prove @first_line.start <= sent.start and sent.start + left == @first_line.end
-      prove share == sent.bytes.first_items(if sent.label is none { left } else { 60 })
-      prove every earlier in @first_line.shares { earlier.piece < count }
-      @first_line.add(share, proof_only(Share { piece: count, bytes: share }))
-    }
-  }
-}
-
 fn Buffer.release_record<E>(edit self, emit: fn(Event) fails E) fails E {
   proved require @documents.is_open and @ends_at(@documents.closed(), @released())
   claim if succeeds {

@@ -241,7 +241,8 @@ pub fn Buffer.advance_across_documents(edit self, checker: Checker, offset: Int)
 }
 
 // Passes everything that all the checkers have cleared to `emit`, in order. If `emit` fails, the
-// piece that it was given stays in the buffer, and the next call begins with it.
+// piece that it was given counts as not taken. The next call begins at the same byte, but its first
+// piece can be longer, if more has been cleared since.
 //
 // It panics if a document has begun, since it would run the documents together and lose their
 // records.
@@ -253,11 +254,12 @@ pub fn Buffer.release<E>(edit self, emit: fn(Piece) fails E) fails E {
   if @cursors.get(@slowest) is some(cursor) and cursor.offset == @released() { return }
   cleared = @cleared()
   @slowest = @cursors.find_where(cursor => cursor.offset == cleared) else 0
-  @release_up_to(cleared, emit)
+  @release_up_to(cleared, gathers_line: false, emit)
 }
 
 // Does what `release` does, but gives each document's opening before its pieces, and its record
-// after them. Whichever of those `emit` fails at comes first in the next call.
+// after them. Whatever `emit` fails at counts as not taken. An opening or a record is offered again
+// as it was, and a piece can come back longer.
 pub fn Buffer.release_documents<E>(edit self, emit: fn(Event) fails E) fails E {
   claim if succeeds { @released() == @cleared() }
   claim (old @outlet.sent).is_prefix_of(@outlet.sent)
@@ -275,8 +277,8 @@ pub fn Buffer.release_documents<E>(edit self, emit: fn(Event) fails E) fails E {
     if @documents.closed() < @documents.count and not @documents.is_open { @release_opening(emit) }
     end = @oldest_document_end()
     limit = min(end else cleared, cleared)
-    if @documents.is_open { @release_first_line(limit, piece => emit(:piece(piece))) }
-    @release_up_to(limit, piece => emit(:piece(piece)))
+    if @documents.is_open { @first_line.search(@ring, limit) }
+    @release_up_to(limit, gathers_line: true, piece => emit(:piece(piece)))
     if end != @released() { return }
     @release_record(emit)
   }

@@ -198,7 +198,7 @@ test "a mark is refused if it's empty, already cleared or not yet written" {
 
 data DiskFull {}
 
-test "a piece that couldn't be emitted comes first the next time" {
+test "the next release begins where the output failed" {
   var buffer = Buffer.new(8, window: 1, id: 1)
   checker = buffer.add_checker("names")
   _ = buffer.write("a secret")

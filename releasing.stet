@@ -1,36 +1,84 @@
-// The steps by which pieces are released.
+// The steps by which pieces are released. Each stops at a `limit`, which every checker has reached.
 
 part of redaction
 
-// Releases the bytes before `cleared`. The checkers may all be further on than that.
-inline fn Buffer.release_up_to<E>(edit self, cleared: Size, emit: fn(Piece) fails E) fails E {
-  proved require cleared <= @written() and every cursor in @cursors { cleared <= cursor.offset }
-  proved require @released() <= cleared and @may_free_up_to(cleared)
-  claim @only_frees(old self) and if succeeds { @released() == cleared }
+// Releases the bytes before `limit`. `gathers_line` is a constant at each call, so that `release`
+// is built with no code for first lines.
+inline fn Buffer.release_up_to<E>(
+  edit self,
+  limit: Size,
+  gathers_line: Bool,
+  emit: fn(Piece) fails E,
+) fails E {
+  proved require gathers_line or not @has_documents()
+  proved require limit <= @written() and every cursor in @cursors { limit <= cursor.offset }
+  proved require @released() <= limit and @may_free_up_to(limit) and @first_line.end <= limit
+  claim @only_frees(old self) and if succeeds { @released() == limit }
+  claim @may_free_up_to(limit) and @first_line.end <= limit
 
-  while @released() < cleared {
-    decreases cleared - @released()
+  while @released() < limit {
+    invariant @only_frees(old self) and @released() <= limit
+    invariant @may_free_up_to(limit) and @first_line.end <= limit
+    decreases limit - @released()
 
-    @marks.settle(cleared, @labels)
-    if @has_batch(cleared) { @release_batch(cleared, emit) } else { @release_piece(cleared, emit) }
+    @marks.settle(limit, @labels)
+    if gathers_line and @is_in_first_line() {
+      @release_piece_of_first_line(limit, emit)
+    } else if @has_batch(limit) {
+      @release_batch(limit, emit)
+    } else {
+      @release_piece(limit, emit)
+    }
+  }
+}
+
+// Whether the next piece begins in a document's first line.
+fn Buffer.is_in_first_line(self) -> Bool { @map.old_span.end < @first_line.end }
+
+// Calls `release_piece`, and gives the first line its share of what came out. The piece isn't cut,
+// so it may go on after the line.
+fn Buffer.release_piece_of_first_line<E>(edit self, limit: Size, emit: fn(Piece) fails E) fails E {
+  proved require @released() < limit <= @written()
+    and every cursor in @cursors { limit <= cursor.offset }
+  proved require @marks.settled() >= limit or @marks.ready().size >= 2
+  proved require @may_free_up_to(limit) and @is_in_first_line() and @first_line.end <= limit
+  claim @only_frees(old self) and if succeeds { (old self).released() < @released() <= limit }
+  claim @may_free_up_to(limit) and @first_line.end <= limit
+
+  left = @first_line.end - @map.old_span.end
+  var share = List<u8>()
+  spec count = @outlet.sent.size
+  prove every earlier in @first_line.shares { earlier.piece < count }
+  @release_piece(limit, piece => {
+    emit(piece)
+    share.extend(share_of(piece, left))
+  })
+
+  if not share.is_empty() {
+    prove @outlet.sent.size == count + 1
+    spec sent = @outlet.sent[count]
+    prove @first_line.start <= sent.start and sent.start + left == @first_line.end
+    prove share == sent.bytes.first_items(if sent.label is none { left } else { 60 })
+    prove every earlier in @first_line.shares { earlier.piece < count }
+    @first_line.add(share, proof_only(Share { piece: count, bytes: share }))
   }
 }
 
 // Whether the ranges that are ready, apart from the last, lie in one slice of cleared bytes.
-fn Buffer.has_batch(self, cleared: Size) -> Bool {
+fn Buffer.has_batch(self, limit: Size) -> Bool {
   ready = @marks.ready()
   ready.size > 2
     and ready[0].start >= @released()
-    and ready[ready.size - 2].end <= @released() + @ring.oldest(cleared).size
+    and ready[ready.size - 2].end <= @released() + @ring.oldest(limit).size
 }
 
 // Does the work of many calls of `release_piece`, but frees the ring's bytes once, at the end.
-fn Buffer.release_batch<E>(edit self, cleared: Size, emit: fn(Piece) fails E) fails E {
-  proved require every cursor in @cursors { cleared <= cursor.offset }
-  proved require @has_batch(cleared) and @may_free_up_to(cleared)
-  claim @only_frees(old self) and if succeeds { (old self).released() < @released() <= cleared }
+fn Buffer.release_batch<E>(edit self, limit: Size, emit: fn(Piece) fails E) fails E {
+  proved require every cursor in @cursors { limit <= cursor.offset }
+  proved require @has_batch(limit) and @may_free_up_to(limit)
+  claim @only_frees(old self) and if succeeds { (old self).released() < @released() <= limit }
 
-  (bytes, start, ready) = (@ring.oldest(cleared), @released(), @marks.ready())
+  (bytes, start, ready) = (@ring.oldest(limit), @released(), @marks.ready())
   proof @marks.output_is_at_next(@outlet.old_end(), start)
   var at = start, count: Size = 0
   {
@@ -72,27 +120,27 @@ fn free_batch(edit ring: Ring, edit marks: MarkQueue, edit map: OffsetMap, end: 
 }
 
 // Releases the oldest bytes, as far as the next start or end of a range.
-fn Buffer.release_piece<E>(edit self, cleared: Size, emit: fn(Piece) fails E) fails E {
-  proved require @released() < cleared <= @written()
-    and every cursor in @cursors { cleared <= cursor.offset }
-  proved require @marks.settled() >= cleared or @marks.ready().size >= 2
-  proved require @may_free_up_to(cleared)
-  claim @only_frees(old self) and if succeeds { (old self).released() < @released() <= cleared }
+fn Buffer.release_piece<E>(edit self, limit: Size, emit: fn(Piece) fails E) fails E {
+  proved require @released() < limit <= @written()
+    and every cursor in @cursors { limit <= cursor.offset }
+  proved require @marks.settled() >= limit or @marks.ready().size >= 2
+  proved require @may_free_up_to(limit)
+  claim @only_frees(old self) and if succeeds { (old self).released() < @released() <= limit }
 
   proof @marks.output_is_at_next(@outlet.old_end(), @released())
   if @marks.ready().first() is some(range) and range.start <= @released() {
-    // A later mark starts at `cleared` or beyond, so it can only join a range that ends past there.
+    // A later mark starts at `limit` or beyond, so it can only join a range that ends past there.
     // Until none can, the range's bytes leave the ring, but its label waits.
-    if range.end <= cleared {
+    if range.end <= limit {
       proof @marks.range_is_merged(0, @labels)
       emit_label(edit @outlet, edit @map, @ring, @cursors, @marks, @labels, range, emit)
       @marks.drop_ready(1)
     }
 
-    proof if range.end > cleared { @marks.first_goes_on(cleared) }
-    @ring.erase_before(min(range.end, cleared))
+    proof if range.end > limit { @marks.first_goes_on(limit) }
+    @ring.erase_before(min(range.end, limit))
   } else {
-    bytes = @ring.oldest(@marks.next_start(cleared))
+    bytes = @ring.oldest(@marks.next_start(limit))
     end = @released() + bytes.size
     proof @marks.gap_is_unmarked(0, @marks.dropped(), end)
     emit_kept(edit @outlet, @map, @ring, @cursors, @marks, @labels, bytes, emit)

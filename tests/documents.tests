@@ -12,7 +12,7 @@ test "each document comes out between its opening and its record" {
   expect it.release() == []
 }
 
-test "whatever the output fails at comes first next time, and taking the map changes no record" {
+test "a release goes on from where the output failed, and taking the map changes no record" {
   var it = two_letters(), seen = List<Seen>()
   for failures in 0..8 {
     expect it.buffer.release_documents(event => {
