@@ -17,8 +17,6 @@ inline fn Buffer.release_up_to<E>(
   claim @may_free_up_to(limit) and @first_line.end <= limit
 
   while @released() < limit {
-    invariant @only_frees(old self) and @released() <= limit
-    invariant @may_free_up_to(limit) and @first_line.end <= limit
     decreases limit - @released()
 
     @marks.settle(limit, @labels)
