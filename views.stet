@@ -12,7 +12,7 @@ fn Buffer.view_at(self, offset: Size) -> View {
     is_last: @has_input_ended and offset + bytes.size == @written(),
   }
 
-  if @has_documents() { @within_document(view) } else { view }
+  if unlikely(@has_documents()) { @within_document(view) } else { view }
 }
 
 // Numbers a view, and stops it where its document ends. unlikely.stet says why it's `simd`.
