@@ -21,7 +21,7 @@ None.
     output that its marks would give it in a buffer of its own.
 11. A record has every ground of its document and no other, whatever the checkers' pace, and however
     often the output fails.
-12. A record's first line has at most 60 bytes, no line break and no byte of another document. It's
+12. A record's first line has at most 60 bytes, no CR or LF and no byte of another document. It's
     the same however the input was cut into writes, whatever the checkers' pace, and however often
     the output fails. It's the one exception to rule 8, since it has to outlast the ring.
     - It ends at its document's first line break or after its 60th byte, even if that's hidden. A
@@ -37,23 +37,50 @@ None.
 ### The package
 - `Buffer.new` allocates the whole ring at once. A capacity that can't be allocated stops the
   program, and isn't a `Refusal`.
+- Besides the ring, a waiting mark takes 4 bytes, or 24 if it's 512 bytes or longer or its label
+  isn't among the first 512. The map takes 40 for each replacement. A document with a short name and
+  one ground takes about 160 until its record is out.
+- A buffer has one owner and never waits. tests/pace.tests shows how tasks can share one.
+- An id can be any `u32`. A stamp has 32 bits, and is made from the id and the checker's name, or the
+  label's text and priority. So two that are unlike can match by chance, about once in four billion.
+- Input is refused until there is a checker, and once it has ended. `fill` also fails if its reader
+  fails or miscounts, and adds nothing.
+- A checker can be added until the first byte comes in, even if documents have begun. A label can be
+  added at any time, and its text may be empty.
+- Marks can come in any order. One has to be a range that isn't empty and has been written, and an
+  advance can go anywhere from its checker's cursor to the end of what's written.
+- A range that's longer than the ring is marked in parts. If the checker advances to one byte before
+  the end of each, the next can overlap it, and one label comes out.
 - A mark behind its checker's own cursor is refused even if those bytes are still in the ring, so
   that the answer doesn't depend on the other checkers' pace.
 - A hidden range enters the map when its label comes out. Until then its offsets find nothing, even
   if some of its bytes have left the ring.
 - Hidden bytes are zeroed as they leave, in the mirror too, so the space that `fill` offers never
   shows them. Those that are still held when a buffer is dropped aren't zeroed.
-- A checker can be added until the first byte comes in, even if documents have begun.
-- A view says that the input ends where its last byte does, even if empty documents follow.
-- A checker whose cursor is at the end of one document and the start of the next is in the next. So
-  it's never shown an empty document, unless that's the last one.
-- A record's count of labels includes those whose text is empty.
-- A document's name isn't checked or redacted. It's in the opening, the record and a holdup as given.
 - The buffer knows nothing of encodings. A mark or a slice can end inside a UTF-8 character, and the
   text of a label isn't checked.
 
+### Documents
+- A document may be empty or longer than the ring. Its number counts from 0. Its name can be any
+  text, and is in the opening, the record and a holdup as given.
+- Beginning one is refused wherever input would be, and the first is refused once a byte has come in.
+  A full ring doesn't prevent it. Once one has begun, `release` panics, since it would lose records.
+- An offset belongs to the last document that began at or before it. So a checker at the end of one
+  document is in the next, and is never shown an empty one, unless that's the last.
+- A view stops at the end of its document. Its `ends_input()` is true where the input's last byte
+  ends, even if empty documents follow.
+- A mark or an advance is refused as `in_two_documents` only if there's no other reason to refuse it.
+  Empty documents don't count.
+- An opening is ready once the record before it is out. A record is ready once its document has ended
+  and its pieces are out. A release that succeeds leaves none behind that's ready.
+- A record's grounds include labels that lost, and are ordered by checker and then by label, as those
+  were added. Its count of labels includes those whose text is empty. Taking the map affects neither.
+
 ### Both demos
-- They match a client's name byte for byte, so its case and encoding have to be the input's.
+- Where marks overlap, `[EMAIL]` outranks `[ACCOUNT]`, which outranks `[CLIENT]`.
+- They exit with 2, before they make any output or folder, unless each client's name has from 1 to
+  4,096 bytes.
+- They find all of the names in one pass, so 5,000 clients take about as long as one.
 - They stop with an error, before any output, if their table of clients' names would take more than
   4 GB. That needs some 4 MB of names, which is more than a command line usually holds.
 - They hide the whole word around an @, even where that's too much. A word ends at an ASCII space or
@@ -65,7 +92,10 @@ None.
 
 ### The splitting demo
 - It takes a folder's files in the order of their names. It stops with an error at a subfolder, or
-  rather than write over a file. After an error, a file that has no line in the log is incomplete.
+  rather than write over a file. After an error, a file that has no line in the log is incomplete or
+  missing, even if it came before the one at fault.
+- A saved file gets the usual permissions for a new file, and not those of its source. Whatever is
+  added to a source while it's being read is left out, with no error.
 - Its log quotes a name or a first line as JSON does, and also writes these as `\u` and four
   lowercase hex digits: U+007F to U+009F, U+061C, U+200E, U+200F, U+2028 to U+202E, and U+2066 to
   U+2069. The saved files have them as they were.
