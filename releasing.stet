@@ -14,7 +14,7 @@ inline fn Buffer.release_up_to<E>(
   proved require limit <= @written() and every cursor in @cursors { limit <= cursor.offset }
   proved require @released() <= limit and @may_free_up_to(limit) and @first_line.end <= limit
   claim @only_frees(old self) and if succeeds { @released() == limit }
-  claim @may_free_up_to(limit) and @first_line.end <= limit
+  claim @released() <= limit and @may_free_up_to(limit) and @first_line.end <= limit
 
   while @released() < limit {
     decreases limit - @released()
@@ -40,7 +40,8 @@ fn Buffer.release_piece_of_first_line<E>(edit self, limit: Size, emit: fn(Piece)
     and every cursor in @cursors { limit <= cursor.offset }
   proved require @marks.settled() >= limit or @marks.ready().size >= 2
   proved require @may_free_up_to(limit) and @is_in_first_line() and @first_line.end <= limit
-  claim @only_frees(old self) and if succeeds { (old self).released() < @released() <= limit }
+  claim @only_frees(old self) and @released() <= limit
+  claim if succeeds { (old self).released() < @released() }
   claim @may_free_up_to(limit) and @first_line.end <= limit
 
   left = @first_line.end - @map.old_span.end
@@ -74,7 +75,8 @@ fn Buffer.has_batch(self, limit: Size) -> Bool {
 fn Buffer.release_batch<E>(edit self, limit: Size, emit: fn(Piece) fails E) fails E {
   proved require every cursor in @cursors { limit <= cursor.offset }
   proved require @has_batch(limit) and @may_free_up_to(limit)
-  claim @only_frees(old self) and if succeeds { (old self).released() < @released() <= limit }
+  claim @only_frees(old self) and @released() <= limit
+  claim if succeeds { (old self).released() < @released() }
 
   (bytes, start, ready) = (@ring.oldest(limit), @released(), @marks.ready())
   proof @marks.output_is_at_next(@outlet.old_end(), start)
@@ -123,7 +125,8 @@ fn Buffer.release_piece<E>(edit self, limit: Size, emit: fn(Piece) fails E) fail
     and every cursor in @cursors { limit <= cursor.offset }
   proved require @marks.settled() >= limit or @marks.ready().size >= 2
   proved require @may_free_up_to(limit)
-  claim @only_frees(old self) and if succeeds { (old self).released() < @released() <= limit }
+  claim @only_frees(old self) and @released() <= limit
+  claim if succeeds { (old self).released() < @released() }
 
   proof @marks.output_is_at_next(@outlet.old_end(), @released())
   if @marks.ready().first() is some(range) and range.start <= @released() {
